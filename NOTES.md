@@ -1,0 +1,15 @@
+# Notes
+
+## Open questions about the spec
+- **Are the processors real?** They're simulated, on one clock that counts whole ticks, and a handoff between them takes no time. Threads on a desktop system couldn't keep to a declared cost.
+- **Does every guarded chain get a finite bound?** Every one that can have one. If a stage and those above it need more than all of their processor, its delay grows for as long as the run lasts. Its chain's bound is printed as `none`, and the run goes ahead.
+- **What is "went idle"?** A moment at which the processor has finished all that was released before that moment. It counts even if new work is released at that same moment, as in Sun and Liu's release guard protocol (1996).
+- **How is a deadline divided?** In proportion to the stages' worst costs.
+
+## Rules that must always hold
+1. No stage starts before its predecessor finishes that same round.
+2. With guards, a stage's releases are at least one period apart, unless its processor went idle between them.
+3. With costs as declared, no chain takes longer than a finite bound printed for it.
+4. A guard only delays work. Every round that starts is finished, and a stage isn't held once its guard has passed or its processor is idle.
+5. A processor always runs its most urgent released stage, and a chain's shares add up to its deadline.
+6. The comparison is fair: each round of each stage costs the same with guards as without.
