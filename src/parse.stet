@@ -1,0 +1,120 @@
+// Reads a workload, which has one declaration on each line:
+//
+//   processor NAME
+//   chain NAME period TICKS [deadline TICKS] [offset TICKS]
+//   stage NAME on PROCESSOR cost TICKS[..TICKS]
+//
+// A stage belongs to the chain above it, and # begins a comment.
+import ./workload { Chain, Cost, Span, Stage, Ticks, Workload, max_ticks }
+
+const byte_order_mark = "\u{feff}"
+
+pub data Invalid { line_number: Int, message: Text }
+
+type Reader {
+  workload: Workload = Workload { processors: [], chains: [] },
+  line_number: Int = 0,
+  processor_indexes: Map<Text, Size> = Map(),
+  chain_names: Set<Text> = Set(),
+  chain_line_number: Int = 0,      // where the latest chain was declared
+  stage_names: Set<Text> = Set(),  // in the latest chain
+}
+
+pub fn parse(input: [u8]) -> Workload {
+  var reader = Reader {}
+  unmarked = input.strip_prefix(byte_order_mark) else input
+  for line in unmarked.split('\n') { reader.read_line(line) }
+  reader.finish()
+}
+
+fn Reader.read_line(edit self, line: [u8]) {
+  @line_number += 1
+  text = line.cut('#').0.utf8() else fail @invalid("the line isn't UTF-8")
+  words = text.words().list()
+  if words.any(word => word.chars.any(c => c.is_unsafe_to_print())) {
+    fail @invalid("the line has a control character")
+  }
+
+  match words {
+    [] => {}
+    ["processor", name] => @add_processor(name)
+    ["processor", ..] => fail @invalid("expected: processor NAME")
+    ["chain", name, ..] => @add_chain(name, words[2..])
+    ["stage", name, "on", processor, "cost", cost] => @add_stage(name, processor, cost)
+    ["stage", ..] => fail @invalid("expected: stage NAME on PROCESSOR cost TICKS[..TICKS]")
+    else => fail @invalid("expected processor, chain or stage, and then a name")
+  }
+}
+
+fn Reader.add_processor(edit self, name: Str) {
+  if @processor_indexes.has(name) { fail @invalid("there's already a processor named {name}") }
+  @processor_indexes[name] = @workload.processors.size
+  @workload.processors.push(name)
+}
+
+fn Reader.add_chain(edit self, name: Str, settings: [Str]) {
+  @check_latest_chain()
+  if @chain_names.has(name) { fail @invalid("there's already a chain named {name}") }
+
+  var period: Span? = none, deadline: Span? = none, offset: Ticks? = none
+  for setting in settings.chunks(2) {
+    match setting {
+      ["period", word] if period is none => period = @span("a period", word)
+      ["deadline", word] if deadline is none => deadline = @span("a deadline", word)
+      ["offset", word] if offset is none => offset = @number("an offset", word, least: 0)
+      else => fail @invalid("expected: chain NAME period TICKS [deadline TICKS] [offset TICKS]")
+    }
+  }
+
+  interval = period else fail @invalid("chain {name} needs a period")
+  @workload.chains.push(Chain {
+    name,
+    period: interval,
+    deadline: deadline else interval,
+    offset: offset else 0,
+    stages: [],
+  })
+
+  @chain_names.add(name)
+  @chain_line_number = @line_number
+  @stage_names = Set()
+}
+
+fn Reader.add_stage(edit self, name: Str, processor_name: Str, cost_range: Str) {
+  if @workload.chains.is_empty() { fail @invalid("a stage needs a chain above it") }
+  if @stage_names.has(name) { fail @invalid("this chain already has a stage named {name}") }
+
+  // A misspelled name mustn't become a spare processor, which would make the bounds too good.
+  processor = @processor_indexes.get(processor_name)
+    else fail @invalid("no processor named {processor_name} is declared above")
+
+  (low, high) = cost_range.cut_text("..")
+  best = @span("a cost", low)
+  worst = @span("a cost", high else low)
+  if best > worst { fail @invalid("a cost range goes from low to high") }
+
+  stage = Stage { name, processor, cost: Cost { best, worst } }
+  @workload.chains[@workload.chains.size - 1].stages.push(stage)
+  @stage_names.add(name)
+}
+
+fn Reader.finish(take self) -> Workload {
+  if @workload.chains.is_empty() { fail @invalid("the input ends without a chain") }
+  @check_latest_chain()
+  @workload
+}
+
+fn Reader.check_latest_chain(self) {
+  if @workload.chains.last() is some(chain) and chain.stages.is_empty() {
+    fail Invalid { line_number: @chain_line_number, message: "chain {chain.name} has no stages" }
+  }
+}
+
+fn Reader.span(self, what: Str, word: Str) -> Span { @number(what, word, least: 1) }
+
+fn Reader.number(self, what: Str, word: Str, least: Ticks) -> Ticks {
+  if word.parse_digits(10) is some(number) and least <= number <= max_ticks { return number }
+  fail @invalid("{what} is a whole number of ticks from {least} to {max_ticks.with_commas()}")
+}
+
+fn Reader.invalid(self, message: Str) -> Invalid { Invalid { line_number: @line_number, message } }

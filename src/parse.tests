@@ -1,0 +1,68 @@
+test "every part of the format" {
+  text = "\u{feff}# a crane\r\nprocessor a\r\nprocessor b\n\n"
+    + "chain sway offset 3 period 20 deadline 35  # in any order\n"
+    + "  stage sense on b cost 2..4\n\tstage drive on a cost 5\n"
+    + "chain lamp period 7\nstage sense on a cost 1"
+  workload = parse(text)
+  expect workload.processors == ["a", "b"]
+  expect workload.chains == [
+    Chain {
+      name: "sway",
+      period: 20,
+      deadline: 35,
+      offset: 3,
+      stages: [
+        Stage { name: "sense", processor: 1, cost: Cost { best: 2, worst: 4 } },
+        Stage { name: "drive", processor: 0, cost: Cost { best: 5, worst: 5 } },
+      ],
+    },
+    Chain {
+      name: "lamp",
+      period: 7,
+      deadline: 7,
+      offset: 0,
+      stages: [Stage { name: "sense", processor: 0, cost: Cost { best: 1, worst: 1 } }],
+    },
+  ]
+}
+
+fn complaint(input: [u8]) -> Text {
+  _ = parse(input) catch e { return "{e.line_number}: {e.message}" }
+  "accepted"
+}
+
+fn after_a_chain(line: Str) -> Text {
+  complaint("processor p\nchain c period 9\nstage s on p cost 1\n{line}")
+}
+
+test after_a_chain {
+  "processor p"                        => "4: there's already a processor named p"
+  "processor q r"                      => "4: expected: processor NAME"
+  "chain c period 1"                   => "4: there's already a chain named c"
+  "chain d deadline 1"                 => "4: chain d needs a period"
+  "chain d period"                     => "4: expected: chain NAME period TICKS [deadline TICKS] [offset TICKS]"
+  "chain d period 1 period 2"          => "4: expected: chain NAME period TICKS [deadline TICKS] [offset TICKS]"
+  "chain d period 1\n"                 => "4: chain d has no stages"
+  "chain d period 1\nchain e period 1" => "4: chain d has no stages"
+  "stage s on p cost 1"                => "4: this chain already has a stage named s"
+  "stage t on q cost 1"                => "4: no processor named q is declared above"
+  "stage t on p cost 3..2"             => "4: a cost range goes from low to high"
+  "stage t on p"                       => "4: expected: stage NAME on PROCESSOR cost TICKS[..TICKS]"
+  "stage t\u{1b} on p cost 1"          => "4: the line has a control character"
+  "task t"                             => "4: expected processor, chain or stage, and then a name"
+  "stage t on p cost 1000000000000000" => "accepted"
+}
+
+test "a number has to be in range" {
+  word = each("0", "-1", "1.5", "2..", "1000000000000001", "99999999999999999999")
+  range = "is a whole number of ticks from 1 to 1,000,000,000,000,000"
+  expect after_a_chain("stage t on p cost {word}") == "4: a cost {range}"
+  expect after_a_chain("chain d period {word}") == "4: a period {range}"
+  expect after_a_chain("chain d period 1 deadline {word}") == "4: a deadline {range}"
+}
+
+test "input that has no chain, or isn't text" {
+  expect complaint("") == "1: the input ends without a chain"
+  expect complaint("stage s on p cost 1") == "1: a stage needs a chain above it"
+  expect complaint([0xff]) == "1: the line isn't UTF-8"
+}

@@ -1,0 +1,24 @@
+// The processors and chains that the user declared.
+
+// This is 11 days in nanoseconds, and leaves room in 64 bits for the sums that the analysis makes.
+pub const max_ticks = 1_000_000_000_000_000
+
+pub type Ticks = Int where 0 <= it <= max_ticks
+pub type Span = Int where 1 <= it <= max_ticks
+
+// The processor time that one round of a stage may need.
+pub data Cost { best: Span, worst: Span } where best <= worst
+
+Cost is Shown {
+  fn text(self) -> Text {
+    if @best == @worst { "{@worst}" } else { "{@best}..{@worst}" }
+  }
+}
+
+// `processor` is an index into the workload's processors.
+pub data Stage { name: Text, processor: Size, cost: Cost }
+
+// Round n, counting from 0, starts at `offset + n * period`, and is due `deadline` ticks later.
+pub data Chain { name: Text, period: Span, deadline: Span, offset: Ticks, stages: List<Stage> }
+
+pub data Workload { processors: List<Text>, chains: List<Chain> }
