@@ -1,18 +1,6 @@
 // These tests run the real main on a simulated machine.
 import server/scenarios { CommandResult, run_command }
-
-// The second example in Sun and Liu's paper, with deadlines that give its priorities.
-const bunching = """
-  processor a
-  processor b
-  chain noise period 4 deadline 2
-    stage work on a cost 2
-  chain relay period 6
-    stage send on a cost 2
-    stage receive on b cost 2
-  chain victim period 6 offset 4
-    stage work on b cost 3
-  """
+import ./samples { bunching }
 
 fn with_tool(scene: fn()) {
   scenarios.run(main, autostart: false, files: [("bunching", bunching)], scene)
