@@ -1,0 +1,52 @@
+// Returns the priority and round of each job that's released.
+fn Kernel.released_at(edit self, now: Time) -> List<(Int, Int)> {
+  var jobs = List<(Int, Int)>()
+  @release_due(now, (job, _) => jobs.push((job.priority, job.round)))
+  jobs.sorted()
+}
+
+test "a more urgent release preempts, and the other job resumes" {
+  var kernel = Kernel(each(Policy.all), [10, 10])
+  expect kernel.running() is none
+  kernel.hand_off(1)
+  expect kernel.released_at(0) == [(1, 0)]
+  kernel.hand_off(0)
+  expect kernel.released_at(1) == [(0, 0)]
+  expect kernel.running() == Job { priority: 0, round: 0 }
+  kernel.finish(2)
+  expect kernel.running() == Job { priority: 1, round: 0 }
+  kernel.finish(3)
+  expect kernel.running() is none
+}
+
+test "a busy processor lets a burst through one period at a time" {
+  var kernel = Kernel(:guarded, [10, 100])
+  for priority in [0, 0, 0, 1] { kernel.hand_off(priority) }
+  expect kernel.released_at(0) == [(0, 0), (1, 0)]
+  kernel.finish(2)
+  expect kernel.released_at(2) == [] and kernel.next_timer() == 10
+  expect kernel.released_at(10) == [(0, 1)] and kernel.next_timer() == 20
+  expect kernel.released_at(20) == [(0, 2)] and kernel.next_timer() is none
+}
+
+test "going idle releases one round of every held stage" {
+  var kernel = Kernel(:guarded, [10, 20])
+  for priority in [0, 0, 0, 1, 1] { kernel.hand_off(priority) }
+  expect kernel.released_at(0) == [(0, 0), (1, 0)]
+  kernel.finish(1)
+  expect kernel.released_at(1) == []
+  kernel.finish(2)
+  expect kernel.released_at(2) == [(0, 1), (1, 1)] and kernel.next_timer() == 12
+}
+
+test "without guards, a burst is released at once and runs in order" {
+  var kernel = Kernel(:immediate, [10])
+  for _ in 0..3 { kernel.hand_off(0) }
+  expect kernel.released_at(0) == [(0, 0), (0, 1), (0, 2)] and kernel.next_timer() is none
+  for round in 0..3 {
+    expect kernel.running() == Job { priority: 0, round }
+    kernel.finish(round + 1)
+  }
+
+  expect kernel.running() is none
+}
