@@ -14,6 +14,11 @@ pub data Task {
   priority: Size,  // 0 is the most urgent on its processor
 }
 
+// How many of its rounds start before this time.
+pub fn Task.rounds_before(self, time: Int) -> Int {
+  if time <= @offset { 0 } else { (time - @offset).ceil_div(@period) }
+}
+
 pub data Plan {
   tasks: List<Task>,         // in the order declared, so a task's successor is the next one
   ranked: List<List<Size>>,  // each processor's indexes into `tasks`, the most urgent first
