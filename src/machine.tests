@@ -1,3 +1,4 @@
+import ./model
 import ./parse { parse }
 import ./samples
 
@@ -37,4 +38,93 @@ test "the largest times work, and a run that could overflow the clock is refused
 
   overloaded = Plan(parse("processor p\nchain c period 1\nstage s on p cost {max_ticks}"))
   expect events_of(overloaded, Run { policy, duration: 10_000, seed: 0 }) fails TooLong {}
+}
+
+// Events on different processors at the same time may come in any order.
+fn in_fixed_order(events: [Event]) -> List<Event> {
+  events.sorted_by(event => (event.time, event.task, event.round, Int(event.action)))
+}
+
+test "gives the same events as a model that goes tick by tick" (seed: Int, duration: u8) {
+  plan = Plan(samples.small_workload(seed))
+  for policy in Policy.all {
+    run = Run { policy, duration, seed }
+    expect in_fixed_order(events_of(plan, run)) == in_fixed_order(model.events_of(plan, run))
+  }
+}
+
+test "agrees with the model when one processor has more than 64 stages" {
+  var text = "processor p\nprocessor q\n"
+  for n in 0..70 {
+    text.add("chain c{n} period {90 + n}\nstage a on q cost 1\nstage b on p cost 1..2\n")
+  }
+
+  plan = Plan(parse(text))
+  run = Run { policy: each(Policy.all), duration: 300, seed: 1 }
+  expect in_fixed_order(events_of(plan, run)) == in_fixed_order(model.events_of(plan, run))
+}
+
+// The next tests check the rules on the events alone, in case the model shares a mistake.
+
+test "every round is finished, and no stage starts it before its predecessor has" (seed: Int) {
+  plan = Plan(samples.small_workload(seed))
+  for policy in Policy.all {
+    var finished = List.filled(plan.tasks.size, 0), latest = 0
+    for event in events_of(plan, Run { policy, duration: 300, seed }) {
+      expect event.time >= latest
+      latest = event.time
+
+      task = plan.tasks[event.task]
+      expect event.time >= task.offset + event.round * task.period
+      expect task.is_first or event.round < finished[event.task - 1]
+      if event.action is :run | :finish { expect event.round == finished[event.task] }
+      if event.action is :finish { finished[event.task] += 1 }
+    }
+
+    expect finished == plan.tasks.map(task => task.rounds_before(300))
+  }
+}
+
+test "guarded releases are a period apart unless the processor ran out of work" (seed: Int) {
+  plan = Plan(samples.small_workload(seed))
+  var unfinished = List.filled(plan.ranked.size, 0)
+  var released_at = Map<Int, Int>()  // only of the tasks whose processor has been busy since
+  for event in events_of(plan, Run { policy: :guarded, duration: 300, seed }) {
+    task = plan.tasks[event.task]
+    if event.action is :release | :bunch {
+      if released_at.get(event.task) is some(before) { expect event.time - before >= task.period }
+      released_at[event.task] = event.time
+      unfinished[task.processor] += 1
+    } else if event.action is :finish {
+      unfinished[task.processor] -= 1
+      if unfinished[task.processor] == 0 {
+        released_at.retain((index, _) => plan.tasks[index].processor != task.processor)
+      }
+    }
+  }
+}
+
+// Returns how long each round of each task had its processor.
+fn time_spent(plan: Plan, run: Run) -> Map<(Int, Int), Int> {
+  var spent = Map<(Int, Int), Int>(), running = Map<Int, Event>()
+  for event in events_of(plan, run) {
+    if event.action is not :run | :finish { continue }
+    processor = plan.tasks[event.task].processor
+    if running.swap_remove(processor) is some(start) {
+      spent.get_or_insert((start.task, start.round), 0) += event.time - start.time
+    }
+
+    if event.action is :run { running[processor] = event }
+  }
+
+  spent
+}
+
+test "a round costs what was declared, and the same with guards as without" (seed: Int) {
+  plan = Plan(samples.small_workload(seed))
+  spent = time_spent(plan, Run { policy: :guarded, duration: 200, seed })
+  expect spent == time_spent(plan, Run { policy: :immediate, duration: 200, seed })
+  for (task, _), ticks in spent {
+    expect plan.tasks[task].cost.best <= ticks <= plan.tasks[task].cost.worst
+  }
 }
