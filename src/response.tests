@@ -1,0 +1,77 @@
+import random
+import ./load { Load }
+import ./workload { max_ticks }
+
+fn bound(stage: Demand, higher: [Demand], steps: Size = max_steps) -> i128 {
+  var load = Load()
+  for other in higher { load.add(other.cost, other.period) }
+  response_time(stage, higher, load.spare() else panic("no room for the stage"), steps)
+}
+
+test "Lehoczky's example, in which the fifth round is the slowest" {
+  expect bound(Demand { period: 100, cost: 62 }, [Demand { period: 70, cost: 26 }]) == 118
+}
+
+test "jitter lets a second round of a more urgent stage into the window" {
+  stage = Demand { period: 6, cost: 3 }
+  expect bound(stage, [Demand { period: 6, cost: 2 }]) == 5
+  expect bound(stage, [Demand { period: 6, cost: 2, jitter: 2 }]) == 7
+}
+
+test "a full processor has a finite bound, however long it stays busy" {
+  for period in [2_000_000_014, max_ticks] {
+    found = bound(Demand { period, cost: period / 2 }, [
+      Demand { period: period - 2, cost: period / 2 - 1 },
+    ])
+    expect period < found <= 2 * period
+  }
+}
+
+test "the bound is exact on a full processor whose busy window never closes" {
+  expect bound(Demand { period: 6, cost: 3 }, [Demand { period: 4, cost: 2, jitter: 1 }]) == 8
+}
+
+test "the largest jitter and the least spare time don't overflow" {
+  hog = Demand { period: max_ticks, cost: max_ticks - 1, jitter: max_window }
+  found = bound(Demand { period: max_ticks, cost: 1, jitter: max_window }, [hog])
+  expect found >= i128(max_window / max_ticks) * (max_ticks - 1) * max_ticks
+}
+
+// Plays the worst case tick by tick: every stage's first round comes at time 0, as late as it can,
+// and its others come as early as they can. All the periods divide 120, so 2,000 ticks are plenty.
+fn played_response(stage: Demand, higher: [Demand]) -> Int {
+  var served = 0, own = 0, worst = 0
+  for now in 0..2000 {
+    if served < higher.sum(other => released_by(other, now)) {
+      served += 1
+    } else if own < released_by(stage, now) {
+      round = own / stage.cost
+      own += 1
+      worst = max(worst, now + 1 - (round * stage.period - stage.jitter))
+    }
+  }
+
+  worst
+}
+
+fn released_by(stage: Demand, now: Int) -> Int {
+  ((now + stage.jitter) / stage.period + 1) * stage.cost
+}
+
+test "the bound is the worst case, and is no less if the search is cut short" (seed: Int) {
+  periods = [3, 4, 5, 6, 8, 10, 12, 15, 20, 24, 30, 40]
+  var rng = random.new(seed), stages = List<Demand>(), free = 120
+  for _ in 0..4 {
+    period = periods[rng.below(periods.size)]
+    room = free * period / 120
+    if room == 0 { continue }
+    cost = rng.between(1, room)
+    free -= cost * 120 / period
+    stages.push(Demand { period, cost, jitter: rng.below(2) * rng.below(20) })
+  }
+
+  stage = stages.pop() else panic("the first stage always fits")
+  played = played_response(stage, stages)
+  expect bound(stage, stages) == played
+  for steps in 0..12 { expect bound(stage, stages, steps) >= played }
+}
