@@ -1,0 +1,98 @@
+import ./machine { Run, simulate }
+import ./parse { parse }
+import ./samples
+import ./workload { max_ticks }
+
+fn bounds_of(text: Str, policy: Policy) -> Text { shown(finish_bounds(Plan(parse(text)), policy)) }
+
+fn shown(bounds: [i128?]) -> Text {
+  bounds.map(found => if found is some(bound) { "{bound}" } else { "none" }).join(" ")
+}
+
+test "the paper's example" {
+  expect bounds_of(samples.bunching, :guarded) == "2 4 6 5"
+  expect bounds_of(samples.bunching, :immediate) == "2 4 6 7"
+}
+
+test "guards keep an overload from spreading to another chain" {
+  text = """
+    processor a
+    processor b
+    chain flood period 10
+      stage send on a cost 11
+      stage receive on b cost 1
+    chain bystander period 20
+      stage work on b cost 5
+    """
+  expect bounds_of(text, :guarded) == "none none 6"
+  expect bounds_of(text, :immediate) == "none none none"
+}
+
+// Each chain's second stage preempts the other's first, so each one's jitter adds to the other's.
+fn crossed(second_cost: Int) -> Text {
+  """
+    processor a
+    processor b
+    chain east period 100
+      stage first on a cost 30
+      stage second on b cost {second_cost}
+    chain west period 100
+      stage first on b cost 30
+      stage second on a cost {second_cost}
+    """
+}
+
+fn crossed_bounds(second_cost: Int, policy: Policy) -> Text {
+  // Shares would put the cheaper stages first, so this sets the priorities by hand.
+  var plan = Plan(parse(crossed(second_cost)))
+  plan.ranked = [[3, 0], [1, 2]]
+  for index, priority in [1, 0, 1, 0] { plan.tasks[index].priority = priority }
+  shown(finish_bounds(plan, policy))
+}
+
+// With a cost of 40 the bounds settle, with 50 they grow steadily, and with 60 they multiply.
+test crossed_bounds {
+  40, :immediate => "110 150 110 150"
+  50, :immediate => "none none none none"
+  60, :immediate => "none none none none"
+  50, :guarded   => "80 130 80 130"
+  60, :guarded   => "90 150 90 150"
+}
+
+test "the largest periods and costs" {
+  text = """
+    processor p
+    chain hog period {max_ticks} deadline 1
+      stage s on p cost {max_ticks - 1}
+    chain last period {max_ticks}
+      stage s on p cost 1
+    """
+  expect bounds_of(text, each(Policy.all)) == "{max_ticks - 1} {max_ticks}"
+}
+
+test "no stage finishes later than its bound" (seed: Int) {
+  plan = Plan(samples.small_workload(seed))
+  for policy in Policy.all {
+    bounds = finish_bounds(plan, policy)
+    simulate(plan, Run { policy, duration: 2000, seed }, event => {
+      task = plan.tasks[event.task]
+      if event.action is :finish and bounds[event.task] is some(bound) {
+        expect event.time - (task.offset + event.round * task.period) <= bound
+      }
+    })
+  }
+}
+
+test "with guards, only an overload at or before a stage leaves it without a bound" (seed: Int) {
+  plan = Plan(samples.small_workload(seed))
+  bounds = finish_bounds(plan, :guarded)
+  all_periods = 2_329_089_562_800  // the least common multiple of 1 to 30
+  for index, task in plan.tasks {
+    rivals = plan.tasks.filter(
+      other => other.processor == task.processor and other.priority <= task.priority
+    )
+    is_overloaded = rivals.sum(other => all_periods / other.period * other.cost.worst) > all_periods
+    expect (bounds[index] is none)
+      == (is_overloaded or (not task.is_first and bounds[index - 1] is none))
+  }
+}
