@@ -48,7 +48,7 @@ fn guarded_bounds(plan: Plan) -> List<i128?> {
   spares = demands.map(ranked => spare_fractions(ranked))
   var bounds = List<i128?>(), latest: i128? = 0
   for task in plan.tasks {
-    if task.is_first { latest = 0 }
+    if task.is_first() { latest = 0 }
     if latest is some(release) and spares[task.processor].get(task.priority) is some(spare) {
       ranked = demands[task.processor]
       latest = release + response_time(ranked[task.priority], ranked[..task.priority], spare)
@@ -116,7 +116,7 @@ fn immediate_bounds(plan: Plan) -> List<i128?> {
 fn earliest_releases(plan: Plan) -> List<i128> {
   var releases = List<i128>(), elapsed: i128 = 0
   for task in plan.tasks {
-    if task.is_first { elapsed = 0 }
+    if task.is_first() { elapsed = 0 }
     releases.push(elapsed)
     elapsed += task.cost.best
   }
@@ -131,6 +131,6 @@ fn Estimate.response(self, priority: Size) -> i128? {
 // A stage with no limit on its jitter can arrive in a burst of any size, so that neither it nor any
 // stage below it has a bound.
 fn Estimate.set_jitter(edit self, priority: Size, jitter: Jitter?) {
-  if jitter is some(ticks) { @demands[priority].jitter = ticks } else { @spares.truncate(priority) }
   @is_stale[priority..].fill(true)
+  if jitter is some(ticks) { @demands[priority].jitter = ticks } else { @spares.truncate(priority) }
 }

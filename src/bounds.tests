@@ -93,6 +93,6 @@ test "with guards, only an overload at or before a stage leaves it without a bou
     )
     is_overloaded = rivals.sum(other => all_periods / other.period * other.cost.worst) > all_periods
     expect (bounds[index] is none)
-      == (is_overloaded or (not task.is_first and bounds[index - 1] is none))
+      == (is_overloaded or (not task.is_first() and bounds[index - 1] is none))
   }
 }

@@ -23,6 +23,9 @@ pub data Event { time: Time, action: Action, task: Size, round: Int }
 // The run might go past the last time that the clock can show.
 pub data TooLong {}
 
+const default_rounds = 1000
+const default_max_jobs = 10_000_000
+
 type Processor {
   kernel: Kernel,
   running: Size? = none,  // an index into the plan's tasks
@@ -59,6 +62,25 @@ pub fn simulate<E>(plan: Plan, run: Run, observe: fn(Event) fails E | TooLong) f
   }
 }
 
+// Long enough for every chain to start `default_rounds` rounds. Where the periods are far apart,
+// that could take days, so it's halved until the run is quick.
+pub fn default_duration(plan: Plan) -> Time {
+  var duration = 1
+  for task in plan.tasks {
+    duration = max(duration, task.offset + default_rounds * task.period)
+  }
+
+  while duration > 1 and not (fits_clock(plan, duration) and is_quick(plan, duration)) {
+    duration /= 2
+  }
+
+  duration
+}
+
+fn is_quick(plan: Plan, duration: Time) -> Bool {
+  plan.tasks.sum(task => task.rounds_before(duration)) <= default_max_jobs
+}
+
 // While any work is left, some processor is busy, since an idle one holds nothing back. So the run
 // ends by `duration` plus all of its work, and a guard is set at most a period after that.
 fn fits_clock(plan: Plan, duration: Time) -> Bool {
@@ -81,7 +103,7 @@ fn Machine.new(plan: Plan, run: Run) -> Machine {
     var costs = random.stream(run.seed, index)
     work_left = draw(task.cost, edit costs)
     progress.push(Progress { costs, work_left })
-    if task.is_first and task.offset < run.duration { first_tasks.push(index) }
+    if task.is_first() and task.offset < run.duration { first_tasks.push(index) }
   }
 
   var starts = Alarms(first_tasks.size)

@@ -76,7 +76,7 @@ test "every round is finished, and no stage starts it before its predecessor has
 
       task = plan.tasks[event.task]
       expect event.time >= task.offset + event.round * task.period
-      expect task.is_first or event.round < finished[event.task - 1]
+      expect task.is_first() or event.round < finished[event.task - 1]
       if event.action is :run | :finish { expect event.round == finished[event.task] }
       if event.action is :finish { finished[event.task] += 1 }
     }
@@ -127,4 +127,17 @@ test "a round costs what was declared, and the same with guards as without" (see
   for (task, _), ticks in spent {
     expect plan.tasks[task].cost.best <= ticks <= plan.tasks[task].cost.worst
   }
+}
+
+fn default_for(chains: Str) -> Int { default_duration(Plan(parse("processor p\n{chains}"))) }
+
+test "by default, each chain gets 1,000 rounds, unless that's too slow or overflows the clock" {
+  stage = "\nstage s on p cost 1\n"
+  expect default_for("chain a period 7 offset 5{stage}chain b period 2{stage}") == 7005
+  expect default_for("chain a period 1{stage}chain b period 16000{stage}") == 8_000_000
+  expect default_for("chain a period {max_ticks / 100}\nstage s on p cost {max_ticks}")
+    == 10 * max_ticks
+  expect default_for(
+    "chain a period {max_ticks}{stage}chain b period {max_ticks / 10}\nstage s on p cost {max_ticks}"
+  ) == 500 * max_ticks
 }

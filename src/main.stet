@@ -1,21 +1,37 @@
 // The command line: reads a workload, and prints what was asked for.
 import cli
 import io
+import parallel
 import system
+import ./gate { Policy }
+import ./machine { Run }
+import ./outcome
 import ./parse
+import ./plan { Plan }
+import ./report
 
 // Runs periodic task chains across processors, with release guards and without.
 data Options {
-  file: cli.File?,  // the processors and chains, or else standard input
+  file: cli.File?,       // the processors and chains, or else standard input
+  duration: RunLength?,  // start rounds for this long, by default up to 1,000 of the longest period
+  seed: Int = 1,         // picks each round's costs from their ranges
 }
 
-Options is cli.Cli { file as "FILE" }
+type RunLength = Int where it >= 1
+
+Options is cli.Cli { file as "FILE", duration as "--for TICKS" }
 
 fn run(options: Options) {
   workload = parse.parse(io.reader_or_stdin(options.file?.path()).read_all())
-  for chain in workload.chains {
-    Console.print("{chain.name}: {chain.stages.map(stage => stage.name).join(" ")}")
-  }
+  plan = Plan(workload)
+  duration = options.duration else machine.default_duration(plan)
+  seed = options.seed
+  outcomes = parallel.map([Policy.guarded, :immediate], policy => {
+    outcome.measure(workload, plan, Run { policy, duration, seed })
+  })
+
+  tables = report.report(workload, plan, guarded: outcomes[0], immediate: outcomes[1])
+  io.with_stdout(add => add("Rounds start for {duration} ticks, with seed {seed}.\n\n{tables}"))
 }
 
 fn refuse(message: Str) -> u8 { io.report(2, "guarded: {system.unquoted_line(message)}") }
@@ -25,6 +41,7 @@ fn main() -> u8 {
   run(options) catch e {
     return match e {
       parse.Invalid(invalid) => refuse("line {invalid.line_number}: {invalid.message}")
+      machine.TooLong(_) => refuse("the run could overflow the 64-bit clock, so shorten --for")
       io.Error(reason) => refuse("{reason}")
     }
   }

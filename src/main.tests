@@ -10,10 +10,76 @@ fn refusal(message: Str) -> CommandResult {
   CommandResult { exit_code: 2, stderr: "guarded: {message}\n" }
 }
 
-test "reads a file, or standard input" with scenarios {
+const bunching_report = """
+  Rounds start for 10 ticks, with seed 1.
+
+  processor  stages   load
+  a               2  83.4%
+  b               2  83.4%
+
+                                                     |  guarded               |  immediate
+  chain   stage    processor  cost  share  priority  |    bound  worst  held  |      bound  worst  bunched
+  noise   work     a             2      2         1  |        2      2     0  |          2      2        0
+  relay   send     a             2      3         2  |        4      4     0  |          4      4        0
+  relay   receive  b             2      3         1  |        6      6     1  |          6      6        1
+  victim  work     b             3      6         2  |        5      5     0  |          7      7        0
+
+                                    |  guarded                           |  immediate
+  chain   period  deadline  rounds  |    bound  worst  mean  late  safe  |      bound  worst  mean  late  safe
+  noise        4         2       3  |        2      2   2.0     0   yes  |          2      2   2.0     0   yes
+  relay        6         6       2  |        6      6   5.5     0   yes  |          6      6   5.0     0   yes
+  victim       6         6       1  |        5      5   5.0     0   yes  |          7      7   7.0     1    no
+
+  """
+
+test "reports on the paper's example, from a file or standard input" with scenarios {
   with_tool(() => {
-    expect run_command("bunching").stdout == "noise: work\nrelay: send receive\nvictim: work\n"
-    expect run_command("", input: bunching) == run_command("bunching")
+    expect run_command("bunching --for 10") == CommandResult { stdout: bunching_report }
+    expect run_command("--for 10", input: bunching) == CommandResult { stdout: bunching_report }
+  })
+}
+
+const overload = """
+  processor p
+  processor spare
+  chain flood period 2
+    stage s on p cost 3
+  chain later period 5 offset 9
+    stage s on p cost 1
+  """
+
+const overload_report = """
+  Rounds start for 6 ticks, with seed 1.
+
+  processor  stages    load
+  p               2  170.0%  overloaded
+  spare           0    0.0%
+
+                                                  |  guarded               |  immediate
+  chain  stage  processor  cost  share  priority  |    bound  worst  held  |      bound  worst  bunched
+  flood  s      p             3      2         1  |     none      5     0  |       none      5        0
+  later  s      p             1      5         2  |     none      -     0  |       none      -        0
+
+                                   |  guarded                           |  immediate
+  chain  period  deadline  rounds  |    bound  worst  mean  late  safe  |      bound  worst  mean  late  safe
+  flood       2         2       3  |     none      5   4.0     3    no  |       none      5   4.0     3    no
+  later       5         5       0  |     none      -     -     0    no  |       none      -     -     0    no
+
+  """
+
+test "reports an overload, an unused processor and a chain that never starts" with scenarios {
+  with_tool(() => {
+    expect run_command("--for 6", input: overload) == CommandResult { stdout: overload_report }
+  })
+}
+
+test "the seed picks the costs" with scenarios {
+  input = "processor p\nchain c period 1000\nstage s on p cost 1..1000"
+  with_tool(() => {
+    tables = [1, 1, 2].map(
+      seed => "{run_command("--for 9000 --seed {seed}", input: input).stdout.cut('\n').1 else ""}"
+    )
+    expect tables[0] == tables[1] and tables[0] != tables[2]
   })
 }
 
@@ -21,5 +87,8 @@ test "input that can't be used is refused" with scenarios {
   with_tool(() => {
     expect run_command("x") == refusal("\"x\": no such file or folder")
     expect run_command("", input: "\nchain c") == refusal("line 2: chain c needs a period")
+    expect run_command("bunching --for 0").exit_code == 2
+    expect run_command("bunching --for {Int.max_value()}")
+      == refusal("the run could overflow the 64-bit clock, so shorten --for")
   })
 }

@@ -26,7 +26,7 @@ pub fn events_of(plan: Plan, run: Run) -> List<Event> {
     model.finish_jobs(plan)
     for index, task in plan.tasks {
       elapsed = model.now - task.offset
-      if task.is_first
+      if task.is_first()
           and model.now < run.duration
           and elapsed >= 0
           and elapsed % task.period == 0 {

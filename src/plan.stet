@@ -4,7 +4,7 @@ import ./workload { Cost, Span, Ticks, Workload }
 // A stage, with all that's needed to run it and to analyze it.
 pub data Task {
   chain: Size,
-  is_first: Bool,
+  position: Size,  // in its chain
   is_last: Bool,
   offset: Ticks,
   period: Span,
@@ -13,6 +13,8 @@ pub data Task {
   processor: Size,
   priority: Size,  // 0 is the most urgent on its processor
 }
+
+pub fn Task.is_first(self) -> Bool { @position == 0 }
 
 // How many of its rounds start before this time.
 pub fn Task.rounds_before(self, time: Int) -> Int {
@@ -33,7 +35,7 @@ pub fn Plan.new(workload: Workload) -> Plan {
       ranked[stage.processor].push(tasks.size)
       tasks.push(Task {
         chain: chain_index,
-        is_first: position == 0,
+        position,
         is_last: position == chain.stages.size - 1,
         offset: chain.offset,
         period: chain.period,

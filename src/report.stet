@@ -1,0 +1,106 @@
+// Lays out the guarded and the immediate outcomes side by side.
+import unicode { Align }
+import ./load { Load }
+import ./outcome { Outcome }
+import ./plan { Plan }
+import ./workload { Workload }
+
+type Row = List<Text>
+
+// `guarded` and `immediate` have an outcome for each of the plan's tasks.
+pub fn report(workload: Workload, plan: Plan, guarded: [Outcome], immediate: [Outcome]) -> Text {
+  [
+    processor_table(workload, plan),
+    stage_table(workload, plan, guarded, immediate),
+    chain_table(workload, plan, guarded, immediate),
+  ].join("\n")
+}
+
+fn processor_table(workload: Workload, plan: Plan) -> Text {
+  var rows: List<Row> = [["processor", "stages", "load"]]
+  for processor, indexes in plan.ranked {
+    var load = Load()
+    for index in indexes {
+      load.add(plan.tasks[index].cost.worst, plan.tasks[index].period)
+    }
+
+    var row: Row = [workload.processors[processor], "{indexes.size}", load.percentage()]
+    if load.is_overload() { row.push("overloaded") }
+    rows.push(row)
+  }
+
+  format(rows, name_columns: 1)
+}
+
+fn stage_table(workload: Workload, plan: Plan, guarded: [Outcome], immediate: [Outcome]) -> Text {
+  var rows: List<Row> = [
+    ["", "", "", "", "", "", "|", "guarded", "", "", "|", "immediate"],
+    headings("chain stage processor cost share priority | bound worst held | bound worst bunched"),
+  ]
+
+  for index, task in plan.tasks {
+    chain = workload.chains[task.chain]
+    var row: Row = [
+      chain.name,
+      chain.stages[task.position].name,
+      workload.processors[task.processor],
+    ]
+    row += ["{task.cost}", "{task.share}", "{task.priority + 1}"]
+    row += delay_cells(guarded[index]) + ["{guarded[index].held}"]
+    row += delay_cells(immediate[index]) + ["{immediate[index].bunched}"]
+    rows.push(row)
+  }
+
+  format(rows, name_columns: 3)
+}
+
+fn chain_table(workload: Workload, plan: Plan, guarded: [Outcome], immediate: [Outcome]) -> Text {
+  var rows: List<Row> = [
+    ["", "", "", "", "|", "guarded", "", "", "", "", "|", "immediate"],
+    headings(
+      "chain period deadline rounds | bound worst mean late safe | bound worst mean late safe"
+    ),
+  ]
+
+  for index, task in plan.tasks {
+    if not task.is_last { continue }
+    chain = workload.chains[task.chain]
+    var row: Row = [chain.name, "{chain.period}", "{chain.deadline}", "{guarded[index].rounds}"]
+    row += chain_cells(guarded[index], chain.deadline)
+      + chain_cells(immediate[index], chain.deadline)
+    rows.push(row)
+  }
+
+  format(rows, name_columns: 1)
+}
+
+fn delay_cells(outcome: Outcome) -> Row {
+  [
+    "|",
+    if outcome.bound is some(bound) { "{bound}" } else { "none" },
+    if outcome.rounds == 0 { "-" } else { "{outcome.worst_delay}" },
+  ]
+}
+
+fn chain_cells(outcome: Outcome, deadline: Int) -> Row {
+  is_safe = outcome.bound is some(bound) and bound <= deadline
+  delay_cells(outcome) + [mean_delay(outcome), "{outcome.late}", if is_safe { "yes" } else { "no" }]
+}
+
+// To the nearest tenth of a tick.
+fn mean_delay(outcome: Outcome) -> Text {
+  tenths = outcome.total_delay.mul_div(10, outcome.rounds, :half_up) else return "-"
+  "{tenths / 10}.{tenths % 10}"
+}
+
+fn headings(words: Str) -> Row { words.words().map(word => "{word}") }
+
+// Names go on the left of their columns, and numbers on the right.
+fn format(rows: [Row], name_columns: Size) -> Text {
+  columns = rows.map(row => row.size).max() else 0
+  unicode.format_table(rows, List<Align>.filled_by(columns, at => if at < name_columns {
+    :left
+  } else {
+    :right
+  }))
+}
