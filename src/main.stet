@@ -3,29 +3,46 @@ import cli
 import io
 import parallel
 import system
-import ./gate { Policy }
+import ./gate { Policy, Time }
 import ./machine { Run }
 import ./outcome
 import ./parse
 import ./plan { Plan }
 import ./report
+import ./workload { Workload }
 
 // Runs periodic task chains across processors, with release guards and without.
 data Options {
   file: cli.File?,       // the processors and chains, or else standard input
   duration: RunLength?,  // start rounds for this long, by default up to 1,000 of the longest period
   seed: Int = 1,         // picks each round's costs from their ranges
+  trace: Policy?,        // list the events of one run, in place of the report
 }
 
 type RunLength = Int where it >= 1
 
-Options is cli.Cli { file as "FILE", duration as "--for TICKS" }
+Options is cli.Cli {
+  file as "FILE", duration as "--for TICKS", trace as "--trace"
+}
 
-fn run(options: Options) {
+fn execute(options: Options) {
   workload = parse.parse(io.reader_or_stdin(options.file?.path()).read_all())
   plan = Plan(workload)
   duration = options.duration else machine.default_duration(plan)
-  seed = options.seed
+  if options.trace is some(policy) {
+    print_trace(workload, plan, Run { policy, duration, seed: options.seed })
+  } else {
+    print_report(workload, plan, duration, options.seed)
+  }
+}
+
+fn print_trace(workload: Workload, plan: Plan, run: Run) {
+  io.with_stdout(add => {
+    machine.simulate(plan, run, event => add(report.trace_line(workload, plan, event)))
+  })
+}
+
+fn print_report(workload: Workload, plan: Plan, duration: Time, seed: Int) {
   outcomes = parallel.map([Policy.guarded, :immediate], policy => {
     outcome.measure(workload, plan, Run { policy, duration, seed })
   })
@@ -38,7 +55,7 @@ fn refuse(message: Str) -> u8 { io.report(2, "guarded: {system.unquoted_line(mes
 
 fn main() -> u8 {
   options = cli.read<Options>("guarded") catch e { return cli.report(e) }
-  run(options) catch e {
+  execute(options) catch e {
     return match e {
       parse.Invalid(invalid) => refuse("line {invalid.line_number}: {invalid.message}")
       machine.TooLong(_) => refuse("the run could overflow the 64-bit clock, so shorten --for")

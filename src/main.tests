@@ -83,6 +83,33 @@ test "the seed picks the costs" with scenarios {
   })
 }
 
+fn trace_of_b(policy: Str) -> List<Text> {
+  output = run_command("bunching --for 10 --trace {policy}").stdout
+  output.lines().filter(line => line.contains(" b ")).map(line => "{line}")
+}
+
+test "a trace shows a handoff being held until its processor is idle" with scenarios {
+  with_tool(() => {
+    expect trace_of_b("guarded") == [
+      "4 b arrive relay receive 1",
+      "4 b arrive victim work 1",
+      "4 b release victim work 1",
+      "4 b release relay receive 1",
+      "4 b run relay receive 1",
+      "6 b finish relay receive 1",
+      "6 b run victim work 1",
+      "8 b arrive relay receive 2",
+      "9 b finish victim work 1",
+      "9 b idle",
+      "9 b release relay receive 2",
+      "9 b run relay receive 2",
+      "11 b finish relay receive 2",
+      "11 b idle",
+    ]
+    expect trace_of_b("immediate").has("8 b bunch relay receive 2")
+  })
+}
+
 test "input that can't be used is refused" with scenarios {
   with_tool(() => {
     expect run_command("x") == refusal("\"x\": no such file or folder")

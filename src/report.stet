@@ -1,6 +1,7 @@
-// Lays out the guarded and the immediate outcomes side by side.
+// Lays out the guarded and the immediate outcomes side by side, or one run's events.
 import unicode { Align }
 import ./load { Load }
+import ./machine { Event }
 import ./outcome { Outcome }
 import ./plan { Plan }
 import ./workload { Workload }
@@ -14,6 +15,17 @@ pub fn report(workload: Workload, plan: Plan, guarded: [Outcome], immediate: [Ou
     stage_table(workload, plan, guarded, immediate),
     chain_table(workload, plan, guarded, immediate),
   ].join("\n")
+}
+
+// TIME PROCESSOR ACTION CHAIN STAGE ROUND, with rounds counted from 1.
+pub fn trace_line(workload: Workload, plan: Plan, event: Event) -> Text {
+  task = plan.tasks[event.task]
+  processor = workload.processors[task.processor]
+  if event.action is :idle { return "{event.time} {processor} idle\n" }
+
+  chain = workload.chains[task.chain]
+  stage = chain.stages[task.position]
+  "{event.time} {processor} {event.action.name} {chain.name} {stage.name} {event.round + 1}\n"
 }
 
 fn processor_table(workload: Workload, plan: Plan) -> Text {
