@@ -3,26 +3,27 @@
 import ./gate { Policy }
 import ./load { Fraction, Load }
 import ./plan { Plan }
-import ./response { Demand, Jitter, response_time }
+import ./response { Demand, Jitter, max_steps, response_time }
 
 // Without guards, bounds can push each other up forever. One that has grown this often is given up.
 const max_raises = 300
+
+// Raising thousands of bounds by exact search can take hours. So once those searches have visited
+// this many stages in all, the rest use just the looser formula.
+const max_effort = 500_000_000
 
 // Returns a bound for each of the plan's tasks, or none where no finite bound was found.
 pub fn finish_bounds(plan: Plan, policy: Policy) -> List<i128?> {
   match policy {
     :guarded => guarded_bounds(plan)
-    :immediate => immediate_bounds(plan)
+    :immediate => immediate_bounds(plan, max_effort)
   }
 }
 
 // Each processor's demands in order of priority, with no jitter.
 fn periodic_demands(plan: Plan) -> List<List<Demand>> {
   plan.ranked.map(indexes => {
-    indexes.map(index => Demand {
-      period: plan.tasks[index].period,
-      cost: plan.tasks[index].cost.worst,
-    })
+    indexes.map(index => Demand(plan.tasks[index].period, plan.tasks[index].cost.worst))
   })
 }
 
@@ -51,7 +52,9 @@ fn guarded_bounds(plan: Plan) -> List<i128?> {
     if task.is_first() { latest = 0 }
     if latest is some(release) and spares[task.processor].get(task.priority) is some(spare) {
       ranked = demands[task.processor]
-      latest = release + response_time(ranked[task.priority], ranked[..task.priority], spare)
+      var steps_left = max_steps
+      latest = release
+        + response_time(ranked[task.priority], ranked[..task.priority], spare, edit steps_left)
     } else {
       latest = none
     }
@@ -71,7 +74,7 @@ type Estimate {
 
 // Without guards, the spread of a stage's finishing times is its successor's jitter, which delays
 // less urgent stages, and so on. Bounds start low, and are raised until they all hold together.
-fn immediate_bounds(plan: Plan) -> List<i128?> {
+fn immediate_bounds(plan: Plan, effort: Size) -> List<i128?> {
   var estimates = periodic_demands(plan).map(demands => {
     Estimate {
       demands,
@@ -83,14 +86,20 @@ fn immediate_bounds(plan: Plan) -> List<i128?> {
   var bounds = List<i128?>.filled(plan.tasks.size, 0), raises = List.filled(plan.tasks.size, 0)
   earliest = earliest_releases(plan)
 
-  var is_settled = false
+  var is_settled = false, effort_left: Int = effort
   while not is_settled {
     is_settled = true
     for index, task in plan.tasks {
       known = bounds[index] else continue
       if not replace(edit estimates[task.processor].is_stale[task.priority], false) { continue }
 
-      found = estimates[task.processor].response(task.priority).map(time => earliest[index] + time)
+      is_repeat = raises[index] > 0
+      steps = if is_repeat and effort_left <= 0 { 0 } else { max_steps }
+      var steps_left = steps
+      response = estimates[task.processor].response(task.priority, edit steps_left)
+      if is_repeat { effort_left -= (steps - steps_left) * task.priority }
+
+      found = response.map(time => earliest[index] + time)
       if found is some(bound) and bound <= known { continue }
 
       raises[index] += 1
@@ -124,13 +133,22 @@ fn earliest_releases(plan: Plan) -> List<i128> {
   releases
 }
 
-fn Estimate.response(self, priority: Size) -> i128? {
-  response_time(@demands[priority], @demands[..priority], try @spares.get(priority))
+fn Estimate.response(self, priority: Size, edit steps_left: Int) -> i128? {
+  response_time(
+    @demands[priority],
+    @demands[..priority],
+    try @spares.get(priority),
+    edit steps_left,
+  )
 }
 
 // A stage with no limit on its jitter can arrive in a burst of any size, so that neither it nor any
 // stage below it has a bound.
 fn Estimate.set_jitter(edit self, priority: Size, jitter: Jitter?) {
   @is_stale[priority..].fill(true)
-  if jitter is some(ticks) { @demands[priority].jitter = ticks } else { @spares.truncate(priority) }
+  if jitter is some(ticks) {
+    @demands[priority] = Demand(@demands[priority].period, @demands[priority].cost, ticks)
+  } else {
+    @spares.truncate(priority)
+  }
 }

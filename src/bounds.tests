@@ -83,6 +83,14 @@ test "no stage finishes later than its bound" (seed: Int) {
   }
 }
 
+test "running out of effort never lowers a bound" (seed: Int, effort: u8) {
+  plan = Plan(samples.small_workload(seed))
+  exact = immediate_bounds(plan, max_effort)
+  for index, found in immediate_bounds(plan, effort) {
+    if found is some(loose) { expect exact[index] is some(bound) and bound <= loose }
+  }
+}
+
 test "with guards, only an overload at or before a stage leaves it without a bound" (seed: Int) {
   plan = Plan(samples.small_workload(seed))
   bounds = finish_bounds(plan, :guarded)

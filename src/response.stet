@@ -8,24 +8,36 @@ pub const max_window = 1 << 61
 pub type Jitter = Int where 0 <= it <= max_window
 
 // A stage that needs up to `cost` ticks each period, and may be released up to `jitter` ticks late.
-pub data Demand { period: Span, cost: Span, jitter: Jitter = 0 }
+pub type Demand {
+  pub readonly period: Span,
+  pub readonly cost: Span,
+  jitter: Jitter,
+  surplus: i128,  // the most by which its work, in any window, can exceed its average rate
+}
+
+pub fn Demand.new(period: Span, cost: Span, jitter: Jitter = 0) -> Demand {
+  Demand { period, cost, jitter, surplus: cost + divide_up(i128(jitter) * cost, period) }
+}
 
 // On a processor that's nearly full, a busy window can last for the product of the periods. So the
 // exact search stops after this many steps, and a looser formula covers the rounds that are left.
-const max_steps = 10_000
+pub const max_steps = 10_000
 
 // Bounds the time from a round's earliest possible release to its finish. `spare` is what `higher`
-// leaves of the processor, and that has to be enough for the stage.
+// leaves of the processor, and that has to be enough for the stage. Each step of the search
+// is taken from `steps_left`.
 pub fn response_time(
   stage: Demand,
   higher: [Demand],
   spare: Fraction,
-  steps: Size = max_steps,
+  edit steps_left: Int,
 ) -> i128 {
   var worst = 0, round = 0, window: Int = stage.cost
-  var surplus: i128? = none
-  for _ in 0..steps {
-    if window > max_window { break }
+  var surplus: i128 = 0
+  for other in higher { surplus += other.surplus }
+
+  while steps_left > 0 and window <= max_window {
+    steps_left -= 1
 
     // The window grows until it has room for this round, those before it, and what preempts them.
     needed = (round + 1) * stage.cost + interference(higher, window)
@@ -42,13 +54,11 @@ pub fn response_time(
     // no round is slower than its counterpart so far.
     if higher.all(other => round * stage.period % other.period == 0) { return worst }
 
-    extra = surplus else surplus_of(higher)
-    surplus = extra
-    if later_rounds_bound(stage, round, extra, spare) <= worst { return worst }
+    if later_rounds_bound(stage, round, surplus, spare) <= worst { return worst }
     window += stage.cost
   }
 
-  max(i128(worst), later_rounds_bound(stage, round, surplus_of(higher), spare))
+  max(i128(worst), later_rounds_bound(stage, round, surplus, spare))
 }
 
 // The most work that these stages can release in a window of this length.
@@ -64,16 +74,6 @@ fn interference(stages: [Demand], window: Int) -> Int {
   }
 
   work
-}
-
-// The most by which these stages' work, in any window, can exceed their average rate.
-fn surplus_of(stages: [Demand]) -> i128 {
-  var surplus: i128 = 0
-  for stage in stages {
-    surplus += stage.cost + divide_up(i128(stage.jitter) * stage.cost, stage.period)
-  }
-
-  surplus
 }
 
 // Bounds the response of this round of a busy window, by supposing that the surplus comes first and

@@ -3,37 +3,35 @@ import ./load { Load }
 import ./workload { max_ticks }
 
 fn bound(stage: Demand, higher: [Demand], steps: Size = max_steps) -> i128 {
-  var load = Load()
+  var load = Load(), steps_left: Int = steps
   for other in higher { load.add(other.cost, other.period) }
-  response_time(stage, higher, load.spare() else panic("no room for the stage"), steps)
+  response_time(stage, higher, load.spare() else panic("no room for the stage"), edit steps_left)
 }
 
 test "Lehoczky's example, in which the fifth round is the slowest" {
-  expect bound(Demand { period: 100, cost: 62 }, [Demand { period: 70, cost: 26 }]) == 118
+  expect bound(Demand(100, 62), [Demand(70, 26)]) == 118
 }
 
 test "jitter lets a second round of a more urgent stage into the window" {
-  stage = Demand { period: 6, cost: 3 }
-  expect bound(stage, [Demand { period: 6, cost: 2 }]) == 5
-  expect bound(stage, [Demand { period: 6, cost: 2, jitter: 2 }]) == 7
+  stage = Demand(6, 3)
+  expect bound(stage, [Demand(6, 2)]) == 5
+  expect bound(stage, [Demand(6, 2, jitter: 2)]) == 7
 }
 
 test "a full processor has a finite bound, however long it stays busy" {
   for period in [2_000_000_014, max_ticks] {
-    found = bound(Demand { period, cost: period / 2 }, [
-      Demand { period: period - 2, cost: period / 2 - 1 },
-    ])
+    found = bound(Demand(period, period / 2), [Demand(period - 2, period / 2 - 1)])
     expect period < found <= 2 * period
   }
 }
 
 test "the bound is exact on a full processor whose busy window never closes" {
-  expect bound(Demand { period: 6, cost: 3 }, [Demand { period: 4, cost: 2, jitter: 1 }]) == 8
+  expect bound(Demand(6, 3), [Demand(4, 2, jitter: 1)]) == 8
 }
 
 test "the largest jitter and the least spare time don't overflow" {
-  hog = Demand { period: max_ticks, cost: max_ticks - 1, jitter: max_window }
-  found = bound(Demand { period: max_ticks, cost: 1, jitter: max_window }, [hog])
+  hog = Demand(max_ticks, max_ticks - 1, jitter: max_window)
+  found = bound(Demand(max_ticks, 1, jitter: max_window), [hog])
   expect found >= i128(max_window / max_ticks) * (max_ticks - 1) * max_ticks
 }
 
@@ -67,7 +65,7 @@ test "the bound is the worst case, and is no less if the search is cut short" (s
     if room == 0 { continue }
     cost = rng.between(1, room)
     free -= cost * 120 / period
-    stages.push(Demand { period, cost, jitter: rng.below(2) * rng.below(20) })
+    stages.push(Demand(period, cost, jitter: rng.below(2) * rng.below(20)))
   }
 
   stage = stages.pop() else panic("the first stage always fits")

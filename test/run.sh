@@ -12,3 +12,34 @@ code=0
 "$PROGRAM" missing 2> err || code=$?
 test "$code" = 2
 grep -q 'no such file or folder' err
+
+# Ten million rounds pile up behind an overloaded stage, and all of them finish.
+printf 'processor p\nprocessor q\nchain c period 1\nstage a on p cost 1\nstage b on q cost 2\n' |
+  "$PROGRAM" --for 10000000 > backlog
+grep -Eq '^c +1 +1 +10000000 +\| +none +10000002 ' backlog
+
+# Prints chains of four stages, with periods from 1 to 100 million, that load each processor about
+# equally. The arguments are the numbers of processors and chains, and the load.
+generate() {
+  awk -v processors="$1" -v chains="$2" -v load="$3" 'BEGIN {
+    for (p = 0; p < processors; p++) print "processor p" p
+    for (c = 0; c < chains; c++) {
+      period = int(10 ^ (6 + 2 * c / chains))
+      cost = int(period * load * processors / (4 * chains))
+      printf "chain c%d period %d deadline %d\n", c, period, 4 * period
+      for (s = 0; s < 4; s++)
+        printf "stage s%d on p%d cost %d..%d\n", s, (c + s) % processors, cost / 2, cost
+    }
+  }'
+}
+
+# Counts the chains that have a finite guarded bound, and a worst delay within it.
+within_bounds() {
+  awk '$5 == "|" && $11 == "|" && $6 ~ /^[0-9]+$/ && $7 <= $6 { n++ } END { print n }'
+}
+
+# 40,000 stages on 500 processors.
+test "$(generate 500 10000 0.8 | "$PROGRAM" | within_bounds)" = 10000
+
+# 4,000 stages on four nearly full processors, where bounds without guards keep growing.
+test "$(generate 4 1000 0.98 | "$PROGRAM" | within_bounds)" = 1000
