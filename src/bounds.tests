@@ -14,6 +14,27 @@ test "the paper's example" {
   expect bounds_of(samples.bunching, :immediate) == "2 4 6 7"
 }
 
+fn with_send_cost(cost: Str, policy: Policy) -> Text {
+  text = """
+    processor a
+    processor b
+    chain relay period 6
+      stage send on a cost {cost}
+      stage receive on b cost 2
+    chain victim period 6
+      stage work on b cost 3
+    """
+  bounds_of(text, policy)
+}
+
+// An uneven cost is enough to bunch the next stage, but a steady one only shifts it.
+test with_send_cost {
+  "4", :immediate    => "4 6 5"
+  "3..4", :immediate => "4 6 5"
+  "2..4", :immediate => "4 6 7"
+  "2..4", :guarded   => "4 6 5"
+}
+
 test "guards keep an overload from spreading to another chain" {
   text = """
     processor a
