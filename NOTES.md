@@ -13,3 +13,14 @@
 4. A guard only delays work. Every round that starts is finished, and a stage isn't held once its guard has passed or its processor is idle.
 5. A processor always runs its most urgent released stage, and a chain's shares add up to its deadline.
 6. The comparison is fair: each round of each stage costs the same with guards as without.
+
+## Other rules
+- Shares are whole ticks. Of two equal shares on a processor, the stage that was declared first is more urgent.
+- Scheduling is preemptive, and switching takes no time. A stage runs its rounds in order, and a late round is never dropped.
+- A cost is at least one tick, and a run never goes outside a declared range.
+- Each stage's bound supposes the worst alignment with the others, so offsets affect only what's observed.
+- A stage's worst case is searched for exactly, for up to 10,000 steps. After that a looser formula takes over, which is still safe. That happens on a processor that's very nearly full, and, without guards, in workloads of thousands of stages.
+- Without guards, a bound is also `none` if it's still growing after 300 passes, or if the stage or a more urgent one on its processor follows a stage whose finishing time can vary by more than 2^61 ticks or has no bound.
+- A run that could overflow the 64-bit clock is refused.
+- A load is at worst costs, and is rounded up, so an overload never shows as 100.0%.
+- In a trace, events at the same time list every finish before any release. Releases at the same time aren't in order of priority.

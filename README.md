@@ -1,3 +1,91 @@
 # guarded
 
-Runs periodic task chains across several simulated processors, with release guards and without.
+Runs periodic task chains across several simulated processors. Each processor has its own kernel, whose *release guards* hold back early handoffs, so that bursts from one stage can't overload the next. It prints calculated bounds and observed delays beside those from releasing every stage immediately.
+
+    stet build -o guarded
+    ./guarded examples/crane.chains
+
+```text
+Rounds start for 100000 ticks, with seed 1.
+
+processor  stages   load
+sensors         2  70.0%
+planner         2  30.0%
+drives          3  75.7%
+
+                                                      |  guarded               |  immediate
+chain      stage  processor    cost  share  priority  |    bound  worst  held  |      bound  worst  bunched
+collision  scan   sensors     4..30     40         1  |       30     30     0  |         30     30        0
+collision  judge  planner     6..10     14         1  |       40     40     0  |         40     40        0
+collision  brake  drives          4      6         1  |       44     44     0  |         44     44        0
+sway       sense  sensors     8..16     50         2  |       46     46     0  |         46     46        0
+sway       plan   planner         8     25         2  |       64     54     0  |         64     54        0
+sway       drive  drives     12..14     45         2  |       82     67   259  |         82     67      259
+trolley    servo  drives     18..22     50         3  |       40     40     0  |         68     54        0
+
+                                     |  guarded                           |  immediate
+chain      period  deadline  rounds  |    bound  worst  mean  late  safe  |      bound  worst  mean  late  safe
+collision     100        60    1000  |       44     44  28.9     0   yes  |         44     44  28.9     0   yes
+sway           40       120    2500  |       82     67  37.7     0   yes  |         82     67  36.9     0   yes
+trolley        60        50    1667  |       40     40  30.2     0   yes  |         68     54  32.0    28    no
+```
+
+Without guards, bunched rounds of `sway` make `trolley` late 28 times. With them it's never late, and `sway` takes a little longer on average.
+
+## Input
+It reads the named file, or standard input. All times are whole ticks, in any unit you like, up to 10^15.
+
+```text
+processor sensors
+processor drives
+
+chain sway period 40 deadline 70 offset 5  # a comment
+  stage sense on sensors cost 8..16
+  stage drive on drives cost 12
+```
+
+A chain starts a round at `offset`, and once every `period` after that. The deadline is one period and the offset is 0, unless they're given. Each round of a stage takes a cost drawn evenly from its range. Declare a processor before you use it.
+
+| Option | Meaning |
+|-|-|
+| `--for TICKS` | Start rounds for this long, and then let them all finish. The default is 1,000 of the longest period, or less if stages would run over ten million times |
+| `--seed N` | Draw other costs. The same seed always gives the same output |
+| `--trace guarded`, `--trace immediate` | In place of the report, list that run's events as `TIME PROCESSOR ACTION CHAIN STAGE ROUND`. The actions are `arrive`, `release`, `bunch`, `run` and `finish`, and a line can also be `TIME PROCESSOR idle` |
+
+    ./guarded examples/crane.chains --for 200 --trace guarded
+
+## Output
+| Column | Meaning |
+|-|-|
+| share | The stage's part of its chain's deadline, in proportion to its worst cost |
+| priority | 1 is the most urgent on its processor, and goes to the smallest share |
+| bound | The calculated limit on the time from the start of a round until the stage or chain finishes it. It's `none` if no finite one was found, as on an overloaded processor |
+| worst, mean | That same time, as observed |
+| held | Rounds that a guard held back |
+| bunched | Releases that a guard would have held back |
+| late | Rounds that missed the deadline |
+| safe | Whether the bound is within the deadline |
+
+It exits with 0 once it has run, even if a chain is late, and with 2 if it can't use the input or the options.
+
+## How it works
+A stage's guard is one timestamp, set a period ahead at each release. The next round waits until then, or until its processor goes idle. The bounds come from busy-window analysis, after Sun and Liu, "Synchronization Protocols in Distributed Real-Time Systems" (1996).
+
+In src/, `plan` sets the priorities, `gate` is a guard, `kernel` schedules one processor, `machine` is the simulated hardware, and `bounds` and `response` do the analysis.
+
+It simulates about ten million runs of a stage each second, in memory that doesn't grow with the run or with a backlog. The analysis is quadratic in the stages on one processor, and takes about four seconds for 10,000.
+
+## What's proved, checked and tested
+**Proved**
+- A guard never releases more rounds than were handed to it.
+- A guarded stage's releases are at least a period apart, unless its processor went idle between them, and a guard refuses a waiting round for no other reason.
+- A chain's shares add up to its deadline, and each is less than a tick from its exact proportion.
+
+The first two are about a guard, given the handoffs, the time and the idle moments that it's told of. That the kernel tells it the truth, and asks it in time, is only tested.
+
+**Checked on every report:** no observed delay is over its bound. The program would stop with a panic before it printed one.
+
+**Only tested**
+- No stage starts before its predecessor finishes that round, every round finishes, the most urgent stage runs, and costs are the same with guards as without. On generated workloads, the events are checked against the rules, and against a plain model that goes tick by tick.
+- The bounds hold for any costs in the declared ranges. They're compared with generated runs, with worst cases played tick by tick, and with examples from the literature.
+- Reading the input, ranking the stages and laying out the report.
