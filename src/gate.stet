@@ -49,7 +49,7 @@ pub fn Gate.hand_off(edit self) {
 // Releases the oldest waiting round, if it may go. `idle_at` is when the processor last went idle.
 pub fn Gate.try_release(edit self, now: Time, idle_at: Time) -> Verdict {
   require idle_at <= now
-  claim (result == :nothing_waiting) == not (old self).has_waiting()
+  claim (result == :nothing_waiting) == (old @released == old @handed_off)
   claim @handed_off == old @handed_off
   claim @history
     == if result is :released | :bunched {
