@@ -95,6 +95,14 @@ fn delay_cells(outcome: Outcome) -> Row {
 }
 
 fn chain_cells(outcome: Outcome, deadline: Int) -> Row {
+  // `safe` is yes just when the bound beside it is within the deadline.
+  claim result.size == 6
+  claim if outcome.bound is some(bound) {
+    result[1] == "{bound}" and result[5] == if bound <= deadline { "yes" } else { "no" }
+  } else {
+    result[1] == "none" and result[5] == "no"
+  }
+
   is_safe = outcome.bound is some(bound) and bound <= deadline
   delay_cells(outcome) + [mean_delay(outcome), "{outcome.late}", if is_safe { "yes" } else { "no" }]
 }
