@@ -64,10 +64,11 @@ fn crossed(second_cost: Int) -> Text {
 }
 
 fn crossed_bounds(second_cost: Int, policy: Policy) -> Text {
-  // Shares would put the cheaper stages first, so this sets the priorities by hand.
-  var plan = Plan(parse(crossed(second_cost)))
-  plan.ranked = [[3, 0], [1, 2]]
-  for index, priority in [1, 0, 1, 0] { plan.tasks[index].priority = priority }
+  // Shares would put the cheaper stages first, so this sets them by hand.
+  var tasks = Plan(parse(crossed(second_cost))).tasks
+  for index, share in [2, 1, 2, 1] { tasks[index].share = share }
+  plan = Plan.by_shares(tasks, processor_count: 2)
+  expect plan.ranked == [[3, 0], [1, 2]]
   shown(finish_bounds(plan, policy))
 }
 

@@ -1,5 +1,5 @@
 // Divides each chain's deadline among its stages, and ranks the stages on each processor.
-import ./workload { Cost, Span, Ticks, Workload }
+import ./workload { Chain, Cost, Span, Ticks, Workload }
 
 // A stage, with all that's needed to run it and to analyze it.
 pub data Task {
@@ -21,38 +21,149 @@ pub fn Task.rounds_before(self, time: Int) -> Int {
   if time <= @offset { 0 } else { (time - @offset).ceil_div(@period) }
 }
 
-pub data Plan {
-  tasks: List<Task>,         // in the order declared, so a task's successor is the next one
-  ranked: List<List<Size>>,  // each processor's indexes into `tasks`, the most urgent first
+pub type Plan {
+  pub readonly tasks: List<Task>,         // in the order declared
+  pub readonly ranked: List<List<Size>>,  // each processor's indexes into `tasks`, by priority
 }
+  claim are_chains(@tasks)
 
-// A smaller share is more urgent. Of two equal shares, the one that was declared first wins.
-pub fn Plan.new(workload: Workload) -> Plan {
-  var tasks = List<Task>(), ranked = List.filled(workload.processors.size, List<Size>())
-  for chain_index, chain in workload.chains {
-    shares = divide_deadline(chain.deadline, chain.stages.map(stage => stage.cost.worst))
-    for position, stage in chain.stages {
-      ranked[stage.processor].push(tasks.size)
-      tasks.push(Task {
-        chain: chain_index,
-        position,
-        is_last: position == chain.stages.size - 1,
-        offset: chain.offset,
-        period: chain.period,
-        cost: stage.cost,
-        share: shares[position],
-        processor: stage.processor,
-        priority: 0,
-      })
+  // Each task is ranked on its processor at its priority, and nothing else is ranked.
+  claim every index, task in @tasks {
+    task.processor < @ranked.size
+      and task.priority < @ranked[task.processor].size
+      and @ranked[task.processor][task.priority] == index
+  }
+  claim every processor, indexes in @ranked {
+    every priority, index in indexes {
+      index < @tasks.size
+        and @tasks[index].processor == processor
+        and @tasks[index].priority == priority
     }
   }
 
-  for edit indexes in ranked {
-    indexes.sort_by(index => tasks[index].share)
-    for priority, index in indexes { tasks[index].priority = priority }
+  // A smaller share is more urgent. Of two equal shares, the one that was declared first wins.
+  claim every indexes in @ranked {
+    every lower in 0..indexes.size {
+      every higher in 0..lower { goes_before(@tasks, indexes[higher], indexes[lower]) }
+    }
+  }
+
+spec fn goes_before(tasks: [Task], a: Int, b: Int) -> Bool {
+  tasks.get(a) is some(first)
+    and tasks.get(b) is some(second)
+    and (first.share < second.share or (first.share == second.share and a < b))
+}
+
+// The tasks are whole chains, one after another, so a task's successor is the next one.
+pub spec fn are_chains(tasks: [Task]) -> Bool {
+  (tasks.size == 0 or (tasks[0].position == 0 and tasks[tasks.size - 1].is_last))
+    and every index in 1..tasks.size { follows(tasks[index - 1], tasks[index]) }
+}
+
+spec fn follows(previous: Task, task: Task) -> Bool {
+  if previous.is_last {
+    task.position == 0 and task.chain == previous.chain + 1
+  } else {
+    task.position == previous.position + 1
+      and task.chain == previous.chain
+      and task.period == previous.period
+      and task.offset == previous.offset
+  }
+}
+
+// The task is the stage that it names, and has that stage's share.
+spec fn is_declared(workload: Workload, task: Task) -> Bool {
+  workload.chains.get(task.chain) is some(chain)
+    and chain.stages.get(task.position) is some(stage)
+    and task.is_last == (task.position == chain.stages.size - 1)
+    and (task.offset == chain.offset and task.period == chain.period)
+    and (task.cost == stage.cost and task.processor == stage.processor)
+    and shares_of(chain).get(task.position) == task.share
+}
+
+pub fn Plan.new(workload: Workload) -> Plan {
+  claim result.tasks.size == workload.chains.sum(chain => chain.stages.size)
+  claim every task in result.tasks { is_declared(workload, task) }
+
+  Plan.by_shares(tasks_of(workload), workload.processors.size)
+}
+
+// Sets these tasks' priorities from their shares.
+pub fn Plan.by_shares(take unranked: List<Task>, processor_count: Size) -> Plan {
+  proved require are_chains(unranked)
+  claim result.tasks.size == unranked.size
+  claim every index, task in result.tasks {
+    task == Task { ..unranked[index], priority: task.priority }
+  }
+
+  var order = List<Size>.filled_by(unranked.size, index => index)
+  order.sort_by(index => unranked[index].share)
+
+  var tasks = copy unranked, ranked = List.filled(processor_count, List<Size>())
+  for at, index in order {
+    invariant tasks.size == unranked.size
+    invariant every k, task in tasks { task == Task { ..unranked[k], priority: task.priority } }
+    invariant every i in 0..at {
+      task = tasks[order[i]]
+      task.processor < ranked.size
+        and task.priority < ranked[task.processor].size
+        and ranked[task.processor][task.priority] == order[i]
+    }
+
+    invariant every processor, indexes in ranked {
+      every priority, k in indexes {
+        k < tasks.size
+          and tasks[k].processor == processor
+          and tasks[k].priority == priority
+          and every i in at..order.size { goes_before(unranked, k, order[i]) }
+      }
+    }
+
+    invariant every indexes in ranked {
+      every lower in 0..indexes.size {
+        every higher in 0..lower { goes_before(unranked, indexes[higher], indexes[lower]) }
+      }
+    }
+
+    edit indexes = ranked[tasks[index].processor]
+    tasks[index].priority = indexes.size
+    indexes.push(index)
   }
 
   Plan { tasks, ranked }
+}
+
+fn tasks_of(workload: Workload) -> List<Task> {
+  claim are_chains(result)
+  claim result.size == workload.chains.sum(chain => chain.stages.size)
+  claim every task in result { is_declared(workload, task) }
+
+  var tasks = List<Task>()
+  for chain_index, chain in workload.chains {
+    invariant are_chains(tasks)
+    invariant tasks.size == workload.chains[..chain_index].sum(done => done.stages.size)
+    invariant tasks.size == 0 or tasks[tasks.size - 1].chain == chain_index - 1
+    invariant every task in tasks { is_declared(workload, task) }
+
+    shares = shares_of(chain)
+    tasks.append(List.filled_by(chain.stages.size, position => Task {
+      chain: chain_index,
+      position,
+      is_last: position == chain.stages.size - 1,
+      offset: chain.offset,
+      period: chain.period,
+      cost: chain.stages[position].cost,
+      share: shares[position],
+      processor: chain.stages[position].processor,
+      priority: 0,
+    }))
+  }
+
+  tasks
+}
+
+fn shares_of(chain: Chain) -> List<Int> {
+  divide_deadline(chain.deadline, chain.stages.map(stage => stage.cost.worst))
 }
 
 // Gives each stage a share in proportion to its cost. What's rounded off one share is carried on to
