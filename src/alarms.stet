@@ -7,27 +7,71 @@ pub const off = Int.max_value()
 // Node n holds the earlier of nodes 2n and 2n + 1. The root is node 1, and alarm i is node
 // `leaves + i`.
 pub type Alarms { nodes: List<Time>, leaves: Size }
+  claim @leaves >= 1 and @nodes.size == 2 * @leaves
+  claim every node in 1..@leaves { holds_earlier(@nodes, node) }
+
+spec fn holds_earlier(nodes: [Time], node: Int) -> Bool {
+  0 <= 2 * node < nodes.size - 1 and nodes[node] == min(nodes[2 * node], nodes[2 * node + 1])
+}
+
+// When each alarm is set for. There may be more than were asked for.
+pub spec fn Alarms.times(self) -> [Time] { @nodes[@leaves..] }
+
+proof fn root_is_earliest(alarms: Alarms, node: Int) {
+  require 1 <= node < alarms.nodes.size
+  decreases node
+  claim alarms.nodes[1] <= alarms.nodes[node]
+
+  if node > 1 {
+    root_is_earliest(alarms, node / 2)
+    prove holds_earlier(alarms.nodes, node / 2)
+  }
+}
 
 pub fn Alarms.new(count: Size) -> Alarms {
+  claim result.times().size >= count and every time in result.times() { time == off }
+
   var leaves = 1
   while leaves < count { leaves *= 2 }
   Alarms { nodes: List.filled(2 * leaves, off), leaves }
 }
 
-pub fn Alarms.next_time(self) -> Time { @nodes[1] }
+pub fn Alarms.next_time(self) -> Time {
+  claim every time in @times() { result <= time }
+
+  prove every node in 1..@nodes.size { @nodes[1] <= @nodes[node] } by {
+    root_is_earliest(self, node)
+  }
+
+  @nodes[1]
+}
 
 // The lowest of the alarms that are set for `next_time()`.
 pub fn Alarms.next_alarm(self) -> Size {
+  claim @times().get(result) == @next_time()
+
   time = @next_time()
   var node = 1
-  while node < @leaves { node = 2 * node + Int(@nodes[2 * node] != time) }
+  while node < @leaves {
+    invariant 1 <= node < @nodes.size and @nodes[node] == time
+
+    node = 2 * node + Int(@nodes[2 * node] != time)
+  }
+
   node - @leaves
 }
 
 pub fn Alarms.set(edit self, alarm: Size, time: Time) {
+  claim @times() == (old self).times().with_item_at(alarm, time)
+
   var node = @leaves + alarm, earliest = time
   @nodes[node] = time
   while node > 1 {
+    invariant 1 <= node < @nodes.size and @nodes[node] == earliest
+    invariant @nodes[@leaves..] == (old self).times().with_item_at(alarm, time)
+    invariant every other in 1..@leaves { other == node / 2 or holds_earlier(@nodes, other) }
+
+    prove node ^ 1 == if node % 2 == 0 { node + 1 } else { node - 1 }
     earliest = min(earliest, @nodes[node ^ 1])
     node >>= 1
     @nodes[node] = earliest
