@@ -36,6 +36,29 @@ spec fn are_spaced(earlier: Release, later: Release, period: Int) -> Bool {
   later.time - earlier.time >= period or earlier.time < later.idle_at <= later.time
 }
 
+// When the latest round was released. It's negative if none has been.
+pub spec fn Gate.released_at(self) -> Int { @guard - @period }
+
+// A round that went now would be too close to the one before.
+pub spec fn Gate.is_early(self, now: Int, idle_at: Int) -> Bool {
+  now < @guard and idle_at <= @released_at()
+}
+
+// It will hold a round until its guard passes.
+pub spec fn Gate.is_armed(self, idle_at: Int) -> Bool {
+  @policy == :guarded and idle_at <= @released_at()
+}
+
+pub spec fn Gate.is_handed_one_more(self, earlier: Gate) -> Bool {
+  (@policy == earlier.policy and @period == earlier.period and @guard == earlier.guard)
+    and (@handed_off == earlier.handed_off + 1 and @released == earlier.released)
+}
+
+pub spec fn Gate.has_released_one_more(self, earlier: Gate, now: Int) -> Bool {
+  (@policy == earlier.policy and @period == earlier.period and @released_at() == now)
+    and (@handed_off == earlier.handed_off and @released == earlier.released + 1)
+}
+
 pub fn Gate.new(policy: Policy, period: Span) -> Gate { Gate { policy, period } }
 
 pub fn Gate.has_waiting(self) -> Bool { @released < @handed_off }

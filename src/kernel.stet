@@ -2,7 +2,8 @@
 //
 // It knows stages only by their priorities, and knows nothing of their costs or of other
 // processors. At each moment that something happens, its host reports any finish and handoffs, then
-// calls `release_due`, and then runs the stage that `running` names.
+// calls `release_next` until nothing more is released, and then runs the stage that `running`
+// names.
 import ./gate { Gate, Policy, Time }
 import ./ready { ReadySet }
 import ./workload { Span }
@@ -10,23 +11,60 @@ import ./workload { Span }
 // One round of one stage.
 pub data Job { priority: Size, round: Int }
 
+// A release is bunched if a guard would have held it.
+pub data Release { job: Job, is_bunched: Bool }
+
 data Timer { time: Time, priority: Size }
 
 // A gate that has a round waiting is in `due` or in `held`, just once. So nothing here grows with a
 // backlog, and no call visits a stage that has nothing to do.
 pub type Kernel {
-  gates: List<Gate>,
-  finished: List<Int>,  // how many rounds each stage has finished
+  pub readonly gates: List<Gate>,
+  pub readonly finished: List<Int>,  // how many rounds each stage has finished
   ready: ReadySet,
   due: List<Size> = [],        // the gates to try at this moment
   held: Heap<Timer> = Heap(),  // the gates to try when their guards pass
-  idle_at: Time = 0,
+  pub readonly idle_at: Time = 0,
 }
+  claim @finished.size == @gates.size and @ready.members.size == @gates.size
+
+  // Only a released round is finished, and a stage is ready just while it has one that isn't.
+  claim every priority, gate in @gates {
+    0 <= @finished[priority] <= gate.released
+      and @ready.members[priority] == (@finished[priority] < gate.released)
+  }
+
+  // No waiting round is forgotten.
+  claim is_heap(@held.items(), is_sooner)
+  claim are_tracked(@gates, @due, @held.items(), @idle_at)
 
 fn is_sooner(a: Timer, b: Timer) -> Bool { a.time < b.time }
 
+spec fn are_tracked(gates: [Gate], due: [Size], timers: [Timer], idle_at: Int) -> Bool {
+  every priority, gate in gates {
+    gate.released == gate.handed_off
+      or (any entry in due { entry == priority })
+      or (gate.is_armed(idle_at)
+        and any timer in timers { timer.priority == priority and timer.time <= gate.guard })
+  }
+}
+
+// This stage has a round that's released and isn't finished.
+pub spec fn Kernel.has_work(self, priority: Int) -> Bool {
+  0 <= priority < @gates.size and @finished[priority] < @gates[priority].released
+}
+
+// `release_next` has returned none since the last finish or handoff.
+pub spec fn Kernel.is_settled(self) -> Bool { @due.size == 0 }
+
 // `periods` has the most urgent stage first.
 pub fn Kernel.new(policy: Policy, periods: [Span]) -> Kernel {
+  claim result.gates.size == periods.size and result.idle_at == 0
+  claim result.is_settled() and result.next_timer() is none
+  claim every priority, gate in result.gates {
+    gate.policy == policy and gate.period == periods[priority] and gate.handed_off == 0
+  }
+
   Kernel {
     gates: periods.map(period => Gate(policy, period)),
     finished: List.filled(periods.size, 0),
@@ -36,15 +74,40 @@ pub fn Kernel.new(policy: Policy, periods: [Span]) -> Kernel {
 
 // The oldest released round of the most urgent stage that has one.
 pub fn Kernel.running(self) -> Job? {
+  claim if result is some(job) {
+    @has_work(job.priority)
+      and job.round == @finished[job.priority]
+      and every higher in 0..job.priority { not @has_work(higher) }
+  } else {
+    every priority in 0..@gates.size { not @has_work(priority) }
+  }
+
   priority = try @ready.first()
   Job { priority, round: @finished[priority] }
 }
 
-// When `release_due` has to be called again, if nothing else happens first.
-pub fn Kernel.next_timer(self) -> Time? { @held.peek()?.time }
+// When `release_next` has to be called again, if nothing else happens first.
+pub fn Kernel.next_timer(self) -> Time? {
+  // A round only waits behind a guard, and is tried when that guard passes.
+  claim if @is_settled() {
+    every gate in @gates {
+      if gate.released < gate.handed_off {
+        gate.is_armed(@idle_at) and result is some(time) and time <= gate.guard
+      }
+    }
+  }
+
+  proof heap_root_is_minimum(@held.items(), is_sooner)
+  @held.peek()?.time
+}
 
 // Records that this stage's next round has arrived.
 pub fn Kernel.hand_off(edit self, priority: Size) {
+  claim @finished == old @finished and @idle_at == old @idle_at
+  claim @running() == (old self).running()
+  claim priority < @gates.size and @gates == (old @gates).with_item_at(priority, @gates[priority])
+  claim @gates[priority].is_handed_one_more((old @gates)[priority])
+
   edit gate = @gates[priority]
   if not gate.has_waiting() { @due.push(priority) }
   gate.hand_off()
@@ -52,35 +115,69 @@ pub fn Kernel.hand_off(edit self, priority: Size) {
 
 // Records that the running job has finished.
 pub fn Kernel.finish(edit self, now: Time) {
+  claim @gates == old @gates
+  claim (old self).running() is some(job)
+    and @finished == (old @finished).with_item_at(job.priority, job.round + 1)
+
+  // The guards are told of an idle moment just when no released work is left.
+  claim @idle_at == if @running() is none { now } else { old @idle_at }
+
   priority = @ready.first() else panic("only a running job can finish")
   @finished[priority] += 1
   if @finished[priority] == @gates[priority].released { @ready.remove_first() }
   if @ready.first() is not none { return }
 
   @idle_at = now
-  for timer in @held.unordered() { @due.push(timer.priority) }
+  for at, timer in @held.unordered() {
+    invariant are_tracked(@gates, @due, @held.items()[at..], old @idle_at)
+
+    @due.push(timer.priority)
+  }
+
   @held.clear()
 }
 
-// Releases every round that may go now. `on_release` is also told whether the release is bunched.
-pub inline fn Kernel.release_due<E>(edit self, now: Time, on_release: fn(Job, Bool) fails E) {
+// Releases one round that may go now, if there's any.
+pub inline fn Kernel.release_next(edit self, now: Time) -> Release? {
+  claim @finished == old @finished and @idle_at == old @idle_at
+  claim if result is some(release) {
+    priority = release.job.priority
+    priority < @gates.size
+      and @gates == (old @gates).with_item_at(priority, @gates[priority])
+      and @gates[priority].has_released_one_more((old @gates)[priority], now)
+      and release.job.round == (old @gates)[priority].released
+      and release.is_bunched == (old @gates)[priority].is_early(now, @idle_at)
+      and not (release.is_bunched and @gates[priority].policy == :guarded)
+  } else {
+    @gates == old @gates
+      and @is_settled()
+      and (@next_timer() is none or @next_timer() is some(time) and time > now)
+  }
+
   while @held.peek() is some(timer) and timer.time <= now {
+    invariant is_heap(@held.items(), is_sooner)
+      and are_tracked(@gates, @due, @held.items(), @idle_at)
+
     @due.push(timer.priority)
     @held.pop(is_sooner)
   }
 
-  while @due.pop() is some(priority) {
-    edit gate = @gates[priority]
-    while gate.has_waiting() {
-      round = gate.released
-      verdict = gate.try_release(now, @idle_at)
-      if verdict == :held {
-        @held.push(Timer { time: gate.guard, priority }, is_sooner)
-        break
-      }
+  proof heap_root_is_minimum(@held.items(), is_sooner)
+  while @due.last() is some(priority) {
+    invariant is_heap(@held.items(), is_sooner)
+      and are_tracked(@gates, @due, @held.items(), @idle_at)
+    invariant @gates == old @gates and every timer in @held.items() { timer.time > now }
 
+    edit gate = @gates[priority]
+    round = gate.released
+    verdict = gate.try_release(now, @idle_at)
+    if verdict == :held { @held.push(Timer { time: gate.guard, priority }, is_sooner) }
+    if verdict == :held or not gate.has_waiting() { _ = @due.pop() }
+    if verdict is :released | :bunched {
       if round == @finished[priority] { @ready.add(priority) }
-      on_release(Job { priority, round }, verdict == :bunched)
+      return Release { job: Job { priority, round }, is_bunched: verdict == :bunched }
     }
   }
+
+  none
 }

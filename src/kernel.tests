@@ -1,7 +1,7 @@
 // Returns the priority and round of each job that's released.
 fn Kernel.released_at(edit self, now: Time) -> List<(Int, Int)> {
   var jobs = List<(Int, Int)>()
-  @release_due(now, (job, _) => jobs.push((job.priority, job.round)))
+  while @release_next(now) is some(release) { jobs.push((release.job.priority, release.job.round)) }
   jobs.sorted()
 }
 

@@ -3,7 +3,7 @@
 import random
 import ./alarms { Alarms, off }
 import ./gate { Policy, Time }
-import ./kernel { Kernel }
+import ./kernel { Kernel, Release }
 import ./plan { Plan }
 import ./workload { Cost, max_ticks }
 
@@ -185,10 +185,10 @@ inline fn Machine.schedule<E>(
   edit processor = @processors[index]
   tasks = plan.ranked[index]
   processor.is_touched = false
-  processor.kernel.release_due(now, (job, is_bunched) => {
+  while processor.kernel.release_next(now) is some(Release { job, is_bunched }) {
     action: Action = if is_bunched { :bunch } else { :release }
     observe(Event { time: now, action, task: tasks[job.priority], round: job.round })
-  })
+  }
 
   if processor.kernel.running() is some(job) and processor.running != tasks[job.priority] {
     if processor.running is some(preempted) {

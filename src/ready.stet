@@ -3,32 +3,86 @@
 pub type ReadySet {
   words: List<u64>,
   count: Int = 0,
-  lowest: Size = 0,  // the lowest member, if there's any
+  lowest: Size = 0,                             // the lowest member, if there's any
+  pub readonly members: ProofOnly<List<Bool>>,  // by priority
+}
+  claim @members.size <= 64 * @words.size
+  claim every at, word in @words {
+    every bit in 0..64 { has_bit(word, bit) == (@members.get(64 * at + bit) == true) }
+  }
+  claim @count == @members.count(is_member => is_member)
+  claim if @count > 0 { is_lowest(@members, @lowest) }
+
+pub spec fn is_lowest(members: [Bool], priority: Int) -> Bool {
+  0 <= priority < members.size
+    and members[priority]
+    and every higher in 0..priority { not members[higher] }
 }
 
 pub fn ReadySet.new(capacity: Size) -> ReadySet {
-  ReadySet { words: List.filled(capacity.ceil_div(64), u64(0)) }
+  claim result.members.size == capacity and every is_member in result.members { not is_member }
+
+  ReadySet {
+    words: List.filled(capacity.ceil_div(64), u64(0)),
+    members: proof_only(range_list(0, capacity).map(_ => false)),
+  }
 }
 
 pub fn ReadySet.first(self) -> Size? {
+  claim if result is some(priority) {
+    is_lowest(@members, priority)
+  } else {
+    every is_member in @members { not is_member }
+  }
+
   if @count == 0 { none } else { @lowest }
 }
 
-// `priority` mustn't be in the set already.
 pub fn ReadySet.add(edit self, priority: Size) {
+  proved require @members.get(priority) == false
+  claim @members == (old @members).with_item_at(priority, true)
+
   @words[priority / 64] |= u64(1) << (priority % 64)
   @lowest = if @count == 0 { priority } else { min(@lowest, priority) }
   @count += 1
+  @members = proof_only(@members.with_item_at(priority, true))
 }
 
 pub fn ReadySet.remove_first(edit self) {
+  proved require @first() is not none
+  claim (old self).first() is some(first) and @members == (old @members).with_item_at(first, false)
+
   var at = @lowest / 64
+  prove has_bit(@words[at], @lowest % 64)
+  proof lowest_bit(@words[at])
+  prove @words[at].trailing_zeros() == @lowest % 64
   @words[at] &= @words[at] - 1
   @count -= 1
+  @members = proof_only(@members.with_item_at(@lowest, false))
   if @count == 0 { return }
 
-  while @words[at] == 0 { at += 1 }
+  while @words[at] == 0 {
+    invariant every priority in 0..64 * at { @members.get(priority) != true }
+
+    prove every priority in 64 * at..64 * at + 64 { not has_bit(@words[at], priority - 64 * at) }
+    at += 1
+  }
+
+  proof lowest_bit(@words[at])
+  prove every priority in 64 * at..64 * at + @words[at].trailing_zeros() {
+    not has_bit(@words[at], priority - 64 * at)
+  }
+
   @lowest = at * 64 + @words[at].trailing_zeros()
+}
+
+proof fn lowest_bit(word: u64) {
+  require word != 0
+  claim has_bit(word, word.trailing_zeros())
+  claim every bit in 0..64 { bit >= word.trailing_zeros() or not has_bit(word, bit) }
+  claim every bit in 0..64 {
+    has_bit(word & (word - 1), bit) == (has_bit(word, bit) and bit != word.trailing_zeros())
+  }
 }
 
 test "agrees with a sorted list, across several words" (steps: List<u8?>) {
