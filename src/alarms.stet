@@ -28,6 +28,20 @@ proof fn root_is_earliest(alarms: Alarms, node: Int) {
   }
 }
 
+proof fn comes_from_an_alarm(alarms: Alarms, node: Int) {
+  require 1 <= node < alarms.nodes.size
+  decreases alarms.nodes.size - node
+  claim any time in alarms.times() { alarms.nodes[node] == time }
+
+  if node < alarms.leaves {
+    prove holds_earlier(alarms.nodes, node)
+    comes_from_an_alarm(alarms, 2 * node)
+    comes_from_an_alarm(alarms, 2 * node + 1)
+  } else {
+    prove alarms.times()[node - alarms.leaves] == alarms.nodes[node]
+  }
+}
+
 pub fn Alarms.new(count: Size) -> Alarms {
   claim result.times().size >= count and every time in result.times() { time == off }
 
@@ -38,11 +52,13 @@ pub fn Alarms.new(count: Size) -> Alarms {
 
 pub fn Alarms.next_time(self) -> Time {
   claim every time in @times() { result <= time }
+  claim any time in @times() { result == time }
 
   prove every node in 1..@nodes.size { @nodes[1] <= @nodes[node] } by {
     root_is_earliest(self, node)
   }
 
+  proof comes_from_an_alarm(self, 1)
   @nodes[1]
 }
 

@@ -38,6 +38,11 @@ pub type Kernel {
   claim is_heap(@held.items(), is_sooner)
   claim are_tracked(@gates, @due, @held.items(), @idle_at)
 
+  // With no work left, every guard has been canceled.
+  claim if @ready.first() is none {
+    every gate in @gates { gate.released_at() < @idle_at }
+  }
+
 fn is_sooner(a: Timer, b: Timer) -> Bool { a.time < b.time }
 
 spec fn are_tracked(gates: [Gate], due: [Size], timers: [Timer], idle_at: Int) -> Bool {
@@ -88,11 +93,14 @@ pub fn Kernel.running(self) -> Job? {
 
 // When `release_next` has to be called again, if nothing else happens first.
 pub fn Kernel.next_timer(self) -> Time? {
-  // A round only waits behind a guard, and is tried when that guard passes.
+  // A round only waits behind a guard, on a busy processor, and is tried when that guard passes.
   claim if @is_settled() {
     every gate in @gates {
       if gate.released < gate.handed_off {
-        gate.is_armed(@idle_at) and result is some(time) and time <= gate.guard
+        gate.is_armed(@idle_at)
+          and @running() is not none
+          and result is some(time)
+          and time <= gate.guard
       }
     }
   }
@@ -113,8 +121,9 @@ pub fn Kernel.hand_off(edit self, priority: Size) {
   gate.hand_off()
 }
 
-// Records that the running job has finished.
+// Records that the running job has finished. That has to come before this moment's releases.
 pub fn Kernel.finish(edit self, now: Time) {
+  proved require every gate in @gates { gate.released_at() < now }
   claim @gates == old @gates
   claim (old self).running() is some(job)
     and @finished == (old @finished).with_item_at(job.priority, job.round + 1)

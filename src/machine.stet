@@ -1,10 +1,13 @@
 // The simulated hardware under the kernels. It starts each chain's rounds, spends their costs and
 // carries handoffs between processors, jumping from one event to the next.
+part proofs/machine
+
 import random
 import ./alarms { Alarms, off }
-import ./gate { Policy, Time }
+import ./gate { Gate, Policy, Time }
 import ./kernel { Kernel, Release }
-import ./plan { Plan }
+import ./plan { Plan, Task }
+import ./rules { Activity, History, State, Tally, start_of }
 import ./workload { Cost, max_ticks }
 
 // Rounds start before time `duration`, and the run goes on until they have all finished.
@@ -44,22 +47,76 @@ type Machine {
   wakeups: Alarms,           // each processor's next finish or timer
   first_tasks: List<Size>,
   starts: Alarms,  // each chain's next round
+  history: ProofOnly<History>,
 }
 
 // Calls `observe` with each event, in order of time.
-pub fn simulate<E>(plan: Plan, run: Run, observe: fn(Event) fails E | TooLong) fails E | TooLong {
+pub fn simulate<E>(
+  plan: Plan,
+  run: Run,
+  observe: fn(Event) fails E | TooLong,
+) -> ignorable ProofOnly<History> fails E | TooLong {
+  // The run follows the rules, and ends only when every stage has finished all of its rounds.
+  claim if succeeds {
+    identical(result.plan, plan) and result.run == run and result.is_complete()
+  }
+
   if not fits_clock(plan, run.duration) { fail TooLong {} }
 
   var machine = Machine(plan, run)
   loop {
+    invariant machine.agrees(plan) and machine.history.run == run
+    invariant machine.has_handed_off() and machine.touched.size == 0
+
     now = min(machine.starts.next_time(), machine.wakeups.next_time())
-    if now == off { return }
+    if now == off {
+      prove every index in 0..plan.tasks.size { machine.history.has_finished(index) } by {
+        nothing_is_left(machine, plan, index)
+      }
+
+      return machine.history
+    }
+
+    prove now >= machine.history.state.now
+    proof nothing_is_due(machine, plan, now)
+    proof waiting_agrees(machine, plan, now)
+    machine.history = proof_only(machine.history.at(now))
 
     // Every finish comes before any release, so the order of the processors makes no difference.
-    while machine.wakeups.next_time() == now { machine.wake_next(plan, now, observe) }
-    while machine.starts.next_time() == now { machine.start_next(plan, now, run.duration, observe) }
-    while machine.touched.pop() is some(index) { machine.schedule(plan, index, now, observe) }
+    while machine.wakeups.next_time() == now {
+      invariant machine.is_at(plan, run, now) and machine.has_handed_off()
+
+      machine.wake_next(plan, now, observe)
+    }
+
+    while machine.starts.next_time() == now {
+      invariant machine.is_at(plan, run, now)
+        and machine.has_handed_off()
+        and machine.has_no_finish_due()
+
+      machine.start_next(plan, now, run.duration, observe)
+    }
+
+    while machine.touched.pop() is some(index) {
+      invariant machine.is_at(plan, run, now)
+        and machine.has_handed_off()
+        and machine.has_no_finish_due()
+
+      prove machine.counts_agree(plan)
+      prove machine.are_scheduled(plan, index)
+      machine.release_all(plan, index, now, observe)
+      machine.switch(plan, index, now, observe)
+    }
   }
+}
+
+// Every event goes through here, and has to be one that the rules allow.
+inline fn report<E>(edit history: ProofOnly<History>, event: Event, observe: fn(Event) fails E) {
+  proved require history.allows(event)
+  claim identical(history, (old history).after(event))
+
+  history = proof_only(history.after(event))
+  observe(event)
 }
 
 // Long enough for every chain to start `default_rounds` rounds. Where the periods are far apart,
@@ -94,12 +151,22 @@ fn fits_clock(plan: Plan, duration: Time) -> Bool {
 }
 
 fn draw(cost: Cost, edit costs: random.Rng) -> Int {
+  claim cost.best <= result <= cost.worst
+
   if cost.best == cost.worst { cost.worst } else { costs.between(cost.best, cost.worst) }
 }
 
 fn Machine.new(plan: Plan, run: Run) -> Machine {
+  claim result.agrees(plan) and result.history.run == run
+  claim result.has_handed_off() and result.touched.size == 0
+
   var progress = List<Progress>(), first_tasks = List<Size>()
   for index, task in plan.tasks {
+    invariant progress.size == index and are_first_tasks(plan, run, first_tasks, index)
+    invariant every k, made in progress {
+      made.arrived == 0 and plan.tasks[k].cost.best <= made.work_left <= plan.tasks[k].cost.worst
+    }
+
     var costs = random.stream(run.seed, index)
     work_left = draw(task.cost, edit costs)
     progress.push(Progress { costs, work_left })
@@ -107,36 +174,101 @@ fn Machine.new(plan: Plan, run: Run) -> Machine {
   }
 
   var starts = Alarms(first_tasks.size)
-  for alarm, index in first_tasks { starts.set(alarm, plan.tasks[index].offset) }
+  for alarm, index in first_tasks {
+    invariant starts.times().size >= first_tasks.size
+    invariant every done in 0..alarm {
+      starts.times()[done] == plan.tasks[first_tasks[done]].offset
+    }
+
+    starts.set(alarm, plan.tasks[index].offset)
+  }
 
   processors = plan.ranked.map(indexes => {
     Processor { kernel: Kernel(run.policy, indexes.map(index => plan.tasks[index].period)) }
   })
 
-  Machine { processors, progress, wakeups: Alarms(plan.ranked.size), first_tasks, starts }
+  history: ProofOnly<History> = proof_only(History.empty(plan, run))
+  Machine { processors, progress, wakeups: Alarms(plan.ranked.size), first_tasks, starts, history }
 }
 
 inline fn Machine.wake_next<E>(edit self, plan: Plan, now: Time, observe: fn(Event) fails E) {
+  proved require @is_at(plan, @history.run, now)
+    and @has_handed_off()
+    and @wakeups.next_time() == now
+  claim if succeeds { @is_at(plan, old @history.run, now) and @has_handed_off() }
+
   index = @wakeups.next_alarm()
-  @wakeups.set(index, off)
   @touch(index)
+  if @processors[index].finish_at != now {
+    @wakeups.set(index, off)
+    return
+  }
 
+  task = @finish(plan, index, now, observe)
+  if not plan.tasks[task].is_last { @hand_off(plan, task + 1, now, observe) }
+}
+
+// Ends this processor's running job, and returns its task.
+inline fn Machine.finish<E>(
+  edit self,
+  plan: Plan,
+  index: Size,
+  now: Time,
+  observe: fn(Event) fails E,
+) -> Size {
+  spec earlier = old @history.state
+  proved require @is_at(plan, @history.run, now) and index < @processors.size
+  proved require @processors[index].is_touched and @processors[index].finish_at == now
+  claim if succeeds {
+    @is_at(plan, old @history.run, now)
+      and result < plan.tasks.size
+      and every k, tally in @history.state.tasks {
+        tally.arrived == earlier.tasks[k].arrived
+          and tally.finished == earlier.tasks[k].finished + if k == result { 1 } else { 0 }
+      }
+  }
+
+  @wakeups.set(index, off)
   edit processor = @processors[index]
-  if processor.finish_at != now { return }
-
   job = processor.kernel.running() else panic("a processor with a finish time is running a job")
   task = plan.ranked[index][job.priority]
+  prove processor.running == task
+  prove every priority, gate in processor.kernel.gates {
+    gate.released_at() < now and plan.tasks[plan.ranked[index][priority]].priority == priority
+  }
+
   processor.kernel.finish(now)
   processor.running = none
   processor.finish_at = off
-  observe(Event { time: now, action: :finish, task, round: job.round })
-  if processor.kernel.running() is none {
-    observe(Event { time: now, action: :idle, task, round: job.round })
-  }
-
   edit progress = @progress[task]
   progress.work_left = draw(plan.tasks[task].cost, edit progress.costs)
-  if not plan.tasks[task].is_last { @hand_off(plan, task + 1, now, observe) }
+
+  report(edit @history, Event { time: now, action: :finish, task, round: job.round }, observe)
+  prove @history.state.tasks == earlier.tasks.with_item_at(task, Tally {
+    ..earlier.tasks[task],
+    finished: job.round + 1,
+    spent: 0,
+  })
+
+  prove every priority, k in plan.ranked[index] {
+    processor.kernel.has_work(priority) == @history.state.tasks[k].has_work()
+  }
+
+  prove (processor.kernel.running() is none) == @history.state.is_idle(plan, index)
+  prove @history.state.processors == earlier.processors.with_item_at(index, Activity {
+    running: none,
+    idle_at: processor.kernel.idle_at,
+  })
+
+  prove @fits(plan)
+  prove @counts_agree(plan)
+  prove @are_scheduled(plan, -1)
+  prove @starts_agree(plan)
+  if processor.kernel.running() is none {
+    report(edit @history, Event { time: now, action: :idle, task, round: job.round }, observe)
+  }
+
+  task
 }
 
 inline fn Machine.start_next<E>(
@@ -146,6 +278,12 @@ inline fn Machine.start_next<E>(
   duration: Time,
   observe: fn(Event) fails E,
 ) {
+  proved require @is_at(plan, @history.run, now) and @has_handed_off() and @has_no_finish_due()
+  proved require @starts.next_time() == now and duration == @history.run.duration
+  claim if succeeds {
+    @is_at(plan, old @history.run, now) and @has_handed_off() and @has_no_finish_due()
+  }
+
   alarm = @starts.next_alarm()
   task = @first_tasks[alarm]
   next_start = now + plan.tasks[task].period
@@ -160,12 +298,24 @@ inline fn Machine.hand_off<E>(
   now: Time,
   observe: fn(Event) fails E,
 ) {
-  observe(Event { time: now, action: :arrive, task, round: @progress[task].arrived })
-  @progress[task].arrived += 1
+  spec arrival = Event { time: now, action: :arrive, task, round: (old @progress)[task].arrived }
+  proved require @kernels_agree(plan) and task < plan.tasks.size and @history.allows(arrival)
+  claim if succeeds {
+    @kernels_agree(plan) and identical(@history, (old @history).after(arrival))
+  }
+
+  claim identical(@starts, old @starts) and @first_tasks == old @first_tasks
+  claim if succeeds and (old self).has_no_finish_due() { @has_no_finish_due() }
 
   index = plan.tasks[task].processor
-  @processors[index].kernel.hand_off(plan.tasks[task].priority)
   @touch(index)
+  report(
+    edit @history,
+    Event { time: now, action: :arrive, task, round: @progress[task].arrived },
+    observe,
+  )
+  @progress[task].arrived += 1
+  @processors[index].kernel.hand_off(plan.tasks[task].priority)
 }
 
 fn Machine.touch(edit self, index: Size) {
@@ -174,22 +324,53 @@ fn Machine.touch(edit self, index: Size) {
   @touched.push(index)
 }
 
-// Lets a kernel release what it may, and switches to the job that it chooses.
-inline fn Machine.schedule<E>(
+// Lets a kernel release what it may.
+inline fn Machine.release_all<E>(
   edit self,
   plan: Plan,
   index: Size,
   now: Time,
   observe: fn(Event) fails E,
 ) {
-  edit processor = @processors[index]
-  tasks = plan.ranked[index]
-  processor.is_touched = false
-  while processor.kernel.release_next(now) is some(Release { job, is_bunched }) {
-    action: Action = if is_bunched { :bunch } else { :release }
-    observe(Event { time: now, action, task: tasks[job.priority], round: job.round })
+  spec run = old @history.run
+  proved require @is_scheduling(plan, run, now, index)
+  claim if succeeds {
+    @is_scheduling(plan, run, now, index)
+      and index < @processors.size
+      and @processors[index].has_released(now)
   }
 
+  tasks = plan.ranked[index]
+  while @processors[index].kernel.release_next(now) is some(Release { job, is_bunched }) {
+    invariant @is_scheduling(plan, run, now, index)
+
+    action: Action = if is_bunched { :bunch } else { :release }
+    report(
+      edit @history,
+      Event { time: now, action, task: tasks[job.priority], round: job.round },
+      observe,
+    )
+  }
+}
+
+// Switches to the job that a kernel chooses, and sets when to wake its processor.
+inline fn Machine.switch<E>(
+  edit self,
+  plan: Plan,
+  index: Size,
+  now: Time,
+  observe: fn(Event) fails E,
+) {
+  spec run = old @history.run
+  proved require @is_scheduling(plan, run, now, index)
+    and index < @processors.size
+    and @processors[index].has_released(now)
+  claim if succeeds {
+    @is_at(plan, run, now) and @has_handed_off() and @has_no_finish_due()
+  }
+
+  edit processor = @processors[index]
+  tasks = plan.ranked[index]
   if processor.kernel.running() is some(job) and processor.running != tasks[job.priority] {
     if processor.running is some(preempted) {
       @progress[preempted].work_left = processor.finish_at - now
@@ -198,8 +379,10 @@ inline fn Machine.schedule<E>(
     task = tasks[job.priority]
     processor.running = task
     processor.finish_at = now + @progress[task].work_left
-    observe(Event { time: now, action: :run, task, round: job.round })
+    if processor.finish_at == off { panic("a run that could fill the clock is refused") }
+    report(edit @history, Event { time: now, action: :run, task, round: job.round }, observe)
   }
 
+  processor.is_touched = false
   @wakeups.set(index, min(processor.finish_at, processor.kernel.next_timer() else off))
 }
