@@ -1,9 +1,14 @@
 // Bounds the time from the start of a round until each of its stages finishes, following Sun and
 // Liu (1996). A chain's bound is its last stage's.
+part proofs/bounds
+
 import ./gate { Policy }
-import ./load { Fraction, Load }
+import ./load { Fraction, Load, whole }
 import ./plan { Plan }
-import ./response { Demand, Jitter, max_steps, response_time }
+import ./response {
+  Demand, Jitter, Multiple, is_common_multiple, leaves, leaves_over, steady_work, max_steps,
+  response_time,
+}
 
 // Without guards, bounds can push each other up forever. One that has grown this often is given up.
 const max_raises = 300
@@ -30,12 +35,25 @@ fn periodic_demands(plan: Plan) -> List<List<Demand>> {
 // What the more urgent stages leave to each of a processor's stages. The list ends before the first
 // stage that doesn't fit.
 fn spare_fractions(demands: [Demand]) -> List<Fraction> {
+  claim are_spares(demands, result)
+
   var load = Load(), spares = List<Fraction>()
-  for demand in demands {
+  for at, demand in demands {
+    invariant spares.size == at and are_spares(demands, spares) and is_load_of(demands[..at], load)
+
+    spec earlier = load
     spare = load.spare()
     load.add(demand.cost, demand.period)
+    proof load_grows(demands[..at], demand, earlier, load)
+    prove demands[..at] + [demand] == demands[..at + 1]
     if load.is_overload() { break }
     spares.push(spare else panic("a stage fitted, so there was room for it"))
+    prove leaves_over(
+      demand,
+      demands[..at],
+      spares[at],
+      Multiple { value: earlier.capacity.value() }.value,
+    )
   }
 
   spares
@@ -71,6 +89,7 @@ type Estimate {
   spares: List<Fraction>,  // ends before the first stage that has no bound
   is_stale: List<Bool>,
 }
+  claim are_spares(@demands, @spares)
 
 // Without guards, the spread of a stage's finishing times is its successor's jitter, which delays
 // less urgent stages, and so on. Bounds start low, and are raised until they all hold together.
@@ -148,6 +167,11 @@ fn Estimate.set_jitter(edit self, priority: Size, jitter: Jitter?) {
   @is_stale[priority..].fill(true)
   if jitter is some(ticks) {
     @demands[priority] = Demand(@demands[priority].period, @demands[priority].cost, ticks)
+    prove every lower in 0..@spares.size {
+      leaves(@demands[lower], @demands[..lower], @spares[lower])
+    } by {
+      jitter_leaves_the_same(old @demands, @demands, lower, @spares[lower])
+    }
   } else {
     @spares.truncate(priority)
   }

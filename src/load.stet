@@ -1,5 +1,6 @@
 // How much of a processor its stages need at their worst costs.
 import big { Integer }
+import ./workload { Span }
 
 // A part of a processor, of which all of it is `whole`. The least that a stage can need is one tick
 // in `max_ticks`, which is still over 4,000 of these.
@@ -8,25 +9,43 @@ pub type Fraction = Int where 1 <= it <= whole
 
 // The load is `used / capacity`. It's exact, since a processor that's just full has finite bounds,
 // and one that's over by any amount has none.
-pub type Load { used: Integer, capacity: Integer }
+pub type Load { pub readonly used: Integer, pub readonly capacity: Integer }
+  claim @capacity.value() > 0
 
 pub fn Load.new() -> Load {
+  claim result.used.value() == 0
+
   Load { used: Integer.from_int(0), capacity: Integer.from_int(1) }
 }
 
 // The capacity is kept at the least common multiple of the periods.
-pub fn Load.add(edit self, cost: Int, period: Int) {
+pub fn Load.add(edit self, cost: Span, period: Span) {
+  // It adds exactly `cost / period`.
+  spec earlier = old @capacity.value()
+  claim @capacity.value() % earlier == 0 and @capacity.value() % period == 0
+  claim @used.value()
+    == old @used.value() * (@capacity.value() / earlier) + cost * (@capacity.value() / period)
+
   remainder = divide(@capacity, Integer.from_int(period)).remainder
   common = period.gcd(remainder.to_int() else panic("a remainder is less than its divisor"))
   added = divide(@capacity, Integer.from_int(common)).quotient.mul_int(cost)
+  proof common_multiple(@capacity.value(), period, common)
   @used = @used.mul_int(period / common).add(added)
   @capacity = @capacity.mul_int(period / common)
 }
 
-pub fn Load.is_overload(self) -> Bool { @used.compare(@capacity) > 0 }
+pub fn Load.is_overload(self) -> Bool {
+  claim result == (@used.value() > @capacity.value())
+
+  @used.compare(@capacity) > 0
+}
 
 // What's left for other stages, rounded down.
 pub fn Load.spare(self) -> Fraction? {
+  claim if result is some(spare) {
+    spare * @capacity.value() <= whole * (@capacity.value() - @used.value())
+  }
+
   Fraction.of(try divide(@capacity.sub(@used).mul_int(whole), @capacity).quotient.to_int())
 }
 
@@ -38,5 +57,24 @@ pub fn Load.percentage(self) -> Text {
 }
 
 fn divide(dividend: Integer, divisor: Integer) -> big.Division {
+  claim if divisor.value() > 0 {
+    result.quotient.value() == dividend.value().floor_div(divisor.value())
+      and result.remainder.value() == dividend.value().floor_mod(divisor.value())
+  }
+
   dividend.div_rem_floor(divisor) else panic("periods and their multiples are positive")
+}
+
+proof fn common_multiple(capacity: Int, period: Int, common: Int) {
+  require capacity > 0, period > 0, common > 0
+  require period % common == 0, capacity % period % common == 0
+
+  spec multiple = capacity * (period / common)
+  claim multiple > 0 and multiple % capacity == 0 and multiple / capacity == period / common
+  claim multiple % period == 0 and multiple / period == capacity / common
+
+  quotient = capacity / period * (period / common) + capacity % period / common
+  prove capacity == quotient * common
+  prove capacity / common == quotient
+  prove multiple == quotient * period
 }

@@ -1,6 +1,6 @@
 import ./workload { max_ticks }
 
-fn load_of(stages: [(Int, Int)]) -> Load {
+fn load_of(stages: [(Span, Span)]) -> Load {
   var load = Load()
   for (cost, period) in stages { load.add(cost, period) }
   load

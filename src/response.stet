@@ -1,5 +1,7 @@
 // The longest that one stage can take to respond, among the more urgent stages on its processor.
 // This is busy-window analysis (Lehoczky, 1990), with release jitter (Tindell, 1994).
+part proofs/response
+
 import ./load { Fraction, whole }
 import ./workload { Span }
 
@@ -11,12 +13,57 @@ pub type Jitter = Int where 0 <= it <= max_window
 pub type Demand {
   pub readonly period: Span,
   pub readonly cost: Span,
-  jitter: Jitter,
+  pub readonly jitter: Jitter,
   surplus: i128,  // the most by which its work, in any window, can exceed its average rate
 }
+  claim @surplus * @period >= (@period + @jitter) * @cost
 
 pub fn Demand.new(period: Span, cost: Span, jitter: Jitter = 0) -> Demand {
+  claim result.period == period and result.cost == cost and result.jitter == jitter
+
   Demand { period, cost, jitter, surplus: cost + divide_up(i128(jitter) * cost, period) }
+}
+
+// The most work that these stages can release in a window of this length.
+pub spec fn most_work(stages: [Demand], window: Int) -> Int {
+  stages.sum(stage => (window + stage.jitter).ceil_div(stage.period) * stage.cost)
+}
+
+// The same, if they had no jitter.
+pub spec fn steady_work(stages: [Demand], window: Int) -> Int {
+  stages.sum(stage => window.ceil_div(stage.period) * stage.cost)
+}
+
+// The window has room for this round of a busy spell, those before it, and all that preempts them.
+pub spec fn has_room(stage: Demand, higher: [Demand], round: Int, window: Int) -> Bool {
+  (round + 1) * stage.cost + most_work(higher, window) <= window
+}
+
+pub spec fn fits_by(stage: Demand, higher: [Demand], round: Int, delay: Int) -> Bool {
+  any window in 1..round * stage.period + delay + 1 { has_room(stage, higher, round, window) }
+}
+
+// However long a busy spell lasts, each of its rounds fits by `delay` after its period begins.
+pub spec fn responds_within(stage: Demand, higher: [Demand], delay: Int) -> Bool {
+  every round in 0..Int.max_value() { fits_by(stage, higher, round, delay) }
+}
+
+pub spec data Multiple { value: Int }
+
+pub spec fn is_common_multiple(stages: [Demand], span: Int) -> Bool {
+  span > 0 and every stage in stages { span % stage.period == 0 }
+}
+
+// On average, `higher` leaves at least `spare` of the processor, and leaves enough for the stage.
+pub spec fn leaves(stage: Demand, higher: [Demand], spare: Int) -> Bool {
+  any span: Multiple { leaves_over(stage, higher, spare, span.value) }
+}
+
+pub spec fn leaves_over(stage: Demand, higher: [Demand], spare: Int, span: Int) -> Bool {
+  free = span - steady_work(higher, span)
+  is_common_multiple(higher, span)
+    and spare * span <= whole * free
+    and stage.cost * span <= stage.period * free
 }
 
 // On a processor that's nearly full, a busy window can last for the product of the periods. So the
@@ -32,11 +79,17 @@ pub fn response_time(
   spare: Fraction,
   edit steps_left: Int,
 ) -> i128 {
+  proved require leaves(stage, higher, spare)
+  claim responds_within(stage, higher, result - stage.jitter)
+
   var worst = 0, round = 0, window: Int = stage.cost
   var surplus: i128 = 0
   for other in higher { surplus += other.surplus }
 
   while steps_left > 0 and window <= max_window {
+    invariant round >= 0 and window >= 1
+    invariant first_rounds_fit(stage, higher, round, worst - stage.jitter)
+
     steps_left -= 1
 
     // The window grows until it has room for this round, those before it, and what preempts them.
@@ -46,25 +99,39 @@ pub fn response_time(
       continue
     }
 
+    prove has_room(stage, higher, round, window)
     worst = max(worst, window + stage.jitter - round * stage.period)
+    prove fits_by(stage, higher, round, worst - stage.jitter)
     round += 1
-    if window + stage.jitter <= round * stage.period { return worst }
+    prove first_rounds_fit(stage, higher, round, worst - stage.jitter)
+    if window + stage.jitter <= round * stage.period {
+      proof window_closes(stage, higher, round, window, worst - stage.jitter)
+      return worst
+    }
 
     // With jitter, a full processor's window never closes. But once all the periods line up again,
     // no round is slower than its counterpart so far.
-    if higher.all(other => round * stage.period % other.period == 0) { return worst }
+    if higher.all(other => round * stage.period % other.period == 0) {
+      proof periods_line_up(stage, higher, spare, round, worst - stage.jitter)
+      return worst
+    }
 
-    if later_rounds_bound(stage, round, surplus, spare) <= worst { return worst }
+    if later_rounds_bound(stage, round, surplus, spare) <= worst { break }
     window += stage.cost
   }
 
-  max(i128(worst), later_rounds_bound(stage, round, surplus, spare))
+  bound = max(i128(worst), later_rounds_bound(stage, round, surplus, spare))
+  proof later_rounds_fit(stage, higher, spare, round, bound - stage.jitter)
+  bound
 }
 
-// The most work that these stages can release in a window of this length.
 fn interference(stages: [Demand], window: Int) -> Int {
+  claim if window >= 1 { result == most_work(stages, window) }
+
   var work = 0
-  for stage in stages {
+  for at, stage in stages {
+    invariant if window >= 1 { work == most_work(stages[..at], window) }
+
     reach = window + stage.jitter
     work += if reach <= stage.period {
       stage.cost
@@ -80,8 +147,15 @@ fn interference(stages: [Demand], window: Int) -> Int {
 // that the stage then gets just the spare part of the processor. Each further round adds at most a
 // period to the window, and is released a period later, so this bounds those too.
 fn later_rounds_bound(stage: Demand, round: Int, surplus: i128, spare: Fraction) -> i128 {
+  claim (result - stage.jitter + round * stage.period) * spare
+    >= ((round + 1) * stage.cost + surplus) * whole
+
   work = i128(round + 1) * stage.cost + surplus
   divide_up(work * whole, spare) + stage.jitter - i128(round) * stage.period
 }
 
-fn divide_up(dividend: i128, divisor: Int) -> i128 { (dividend + divisor - 1) / divisor }
+fn divide_up(dividend: i128, divisor: Int) -> i128 {
+  claim if divisor > 0 { result * divisor >= dividend }
+
+  (dividend + divisor - 1) / divisor
+}

@@ -1,0 +1,168 @@
+// Why the search in `response_time` may stop where it does.
+part of response
+
+spec fn first_rounds_fit(stage: Demand, higher: [Demand], count: Int, delay: Int) -> Bool {
+  every round in 0..count { fits_by(stage, higher, round, delay) }
+}
+
+spec fn total_surplus(stages: [Demand]) -> Int { stages.sum(stage => stage.surplus) }
+
+proof fn window_closes(stage: Demand, higher: [Demand], count: Int, window: Int, delay: Int) {
+  require count > 0, first_rounds_fit(stage, higher, count, delay)
+  require 1 <= window <= count * stage.period, has_room(stage, higher, count - 1, window)
+  claim responds_within(stage, higher, delay)
+
+  jitter_adds_work(higher, window)
+  prove every round in 0..Int.max_value() { fits_by(stage, higher, round, delay) } by {
+    rounds_repeat(stage, higher, count, window, delay, round)
+  }
+}
+
+proof fn periods_line_up(stage: Demand, higher: [Demand], spare: Int, count: Int, delay: Int) {
+  require count > 0, first_rounds_fit(stage, higher, count, delay)
+  require leaves(stage, higher, spare), is_common_multiple(higher, count * stage.period)
+  claim responds_within(stage, higher, delay)
+
+  shift = count * stage.period
+  prove every span: Multiple {
+    if leaves_over(stage, higher, spare, span.value) {
+      count * stage.cost + steady_work(higher, shift) <= shift
+    }
+  } by {
+    steady_work_scales(higher, shift, span.value)
+    prove count * (stage.cost * span.value)
+      <= count * (stage.period * (span.value - steady_work(higher, span.value)))
+    prove (count * stage.cost + steady_work(higher, shift)) * span.value <= shift * span.value
+  }
+
+  prove every round in 0..Int.max_value() { fits_by(stage, higher, round, delay) } by {
+    rounds_repeat(stage, higher, count, shift, delay, round)
+  }
+}
+
+// If `count` more rounds need only `shift` more time, no round is slower than the first `count`.
+proof fn rounds_repeat(
+  stage: Demand,
+  higher: [Demand],
+  count: Int,
+  shift: Int,
+  delay: Int,
+  round: Int,
+) {
+  require count > 0, first_rounds_fit(stage, higher, count, delay), round >= 0
+  require 0 <= shift <= count * stage.period,
+    count * stage.cost + steady_work(higher, shift) <= shift
+  decreases round
+  claim fits_by(stage, higher, round, delay)
+
+  if round >= count {
+    rounds_repeat(stage, higher, count, shift, delay, round - count)
+    prove every window in 1..(round - count) * stage.period + delay + 1 {
+      if has_room(stage, higher, round - count, window) { fits_by(stage, higher, round, delay) }
+    } by {
+      work_splits(higher, window, shift)
+      prove has_room(stage, higher, round, window + shift)
+    }
+  }
+}
+
+proof fn later_rounds_fit(stage: Demand, higher: [Demand], spare: Int, count: Int, delay: Int) {
+  require count >= 0, first_rounds_fit(stage, higher, count, delay)
+  require spare > 0, leaves(stage, higher, spare)
+  require (count * stage.period + delay) * spare
+    >= ((count + 1) * stage.cost + total_surplus(higher)) * whole
+  claim responds_within(stage, higher, delay)
+
+  prove every round in count..Int.max_value() { fits_by(stage, higher, round, delay) } by {
+    prove every span: Multiple {
+      if leaves_over(stage, higher, spare, span.value) { fits_by(stage, higher, round, delay) }
+    } by {
+      later_round_fits(stage, higher, spare, span.value, count, delay, round)
+    }
+  }
+}
+
+proof fn later_round_fits(
+  stage: Demand,
+  higher: [Demand],
+  spare: Int,
+  span: Int,
+  count: Int,
+  delay: Int,
+  round: Int,
+) {
+  require 0 <= count <= round, spare > 0, leaves_over(stage, higher, spare, span)
+  require (count * stage.period + delay) * spare
+    >= ((count + 1) * stage.cost + total_surplus(higher)) * whole
+  claim fits_by(stage, higher, round, delay)
+
+  free = span - steady_work(higher, span)
+  first = count * stage.period + delay
+  work = (count + 1) * stage.cost + total_surplus(higher)
+  window = round * stage.period + delay
+  work_is_nearly_linear(higher, window, span)
+  prove total_surplus(higher) >= 0
+  prove work >= 1
+  prove first >= 1
+  multiplying_keeps_order(spare * span, whole * free, first)
+  multiplying_keeps_order(work * whole, first * spare, span)
+  prove work * span <= first * free
+  prove (round - count) * (stage.cost * span) <= (round - count) * (stage.period * free)
+  prove ((round + 1) * stage.cost + most_work(higher, window)) * span <= window * span
+  prove has_room(stage, higher, round, window)
+}
+
+proof fn jitter_adds_work(stages: [Demand], window: Int) {
+  claim steady_work(stages, window) <= most_work(stages, window)
+
+  if stages.last() is some(stage) {
+    jitter_adds_work(stages[..stages.size - 1], window)
+    prove window.ceil_div(stage.period) <= (window + stage.jitter).ceil_div(stage.period)
+  }
+}
+
+proof fn work_splits(stages: [Demand], window: Int, shift: Int) {
+  claim most_work(stages, window + shift) <= most_work(stages, window) + steady_work(stages, shift)
+
+  if stages.last() is some(stage) {
+    work_splits(stages[..stages.size - 1], window, shift)
+    prove (window + shift + stage.jitter).ceil_div(stage.period)
+      <= (window + stage.jitter).ceil_div(stage.period) + shift.ceil_div(stage.period)
+  }
+}
+
+// Over any common multiple of their periods, stages need the same part of the processor.
+pub proof fn steady_work_scales(stages: [Demand], a: Int, b: Int) {
+  require is_common_multiple(stages, a), is_common_multiple(stages, b)
+  claim steady_work(stages, a) * b == steady_work(stages, b) * a
+
+  if stages.last() is some(stage) {
+    steady_work_scales(stages[..stages.size - 1], a, b)
+    prove a.ceil_div(stage.period) * stage.period == a
+      and b.ceil_div(stage.period) * stage.period == b
+    prove a.ceil_div(stage.period) * b == b.ceil_div(stage.period) * a
+  }
+}
+
+proof fn work_is_nearly_linear(stages: [Demand], window: Int, span: Int) {
+  require is_common_multiple(stages, span)
+  claim most_work(stages, window) * span
+    <= total_surplus(stages) * span + window * steady_work(stages, span)
+
+  if stages.last() is some(stage) {
+    work_is_nearly_linear(stages[..stages.size - 1], window, span)
+    releases = (window + stage.jitter).ceil_div(stage.period)
+    periods = span.ceil_div(stage.period)
+    prove periods * stage.period == span
+    prove releases * stage.period * stage.cost
+      <= (window + stage.jitter + stage.period) * stage.cost
+    prove releases * stage.period * stage.cost * periods
+      <= (window * stage.cost + stage.surplus * stage.period) * periods
+    prove releases * stage.cost * span <= stage.surplus * span + window * (periods * stage.cost)
+  }
+}
+
+pub proof fn multiplying_keeps_order(a: Int, b: Int, factor: Int) {
+  require factor > 0
+  claim (a <= b) == (a * factor <= b * factor)
+}
