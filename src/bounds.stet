@@ -7,7 +7,7 @@ import ./load { Fraction, Load, whole }
 import ./plan { Plan }
 import ./response {
   Demand, Jitter, Multiple, is_common_multiple, leaves, leaves_over, steady_work, max_steps,
-  response_time,
+  responds_within, response_time,
 }
 
 // Without guards, bounds can push each other up forever. One that has grown this often is given up.
@@ -17,8 +17,74 @@ const max_raises = 300
 // this many stages in all, the rest use just the looser formula.
 const max_effort = 500_000_000
 
+// What an analysis supposes of each processor's stages, in order of priority.
+pub spec data Demands { ranked: List<List<Demand>> }
+
+pub spec fn are_sound(plan: Plan, policy: Policy, bounds: [i128?]) -> Bool {
+  any demands: Demands { demands.justify(plan, policy, bounds) }
+}
+
+pub spec fn Demands.describe(self, plan: Plan) -> Bool {
+  @ranked.size == plan.ranked.size
+    and (every processor, indexes in plan.ranked { @ranked[processor].size == indexes.size })
+    and every task in plan.tasks {
+      demand = @ranked[task.processor][task.priority]
+      demand.period == task.period and demand.cost == task.cost.worst
+    }
+}
+
+pub spec fn Demands.justify(self, plan: Plan, policy: Policy, bounds: [i128?]) -> Bool {
+  @describe(plan)
+    and bounds.size == plan.tasks.size
+    and every index in 0..bounds.size { @justify_one(plan, policy, bounds, index) }
+}
+
+// A finite bound leaves time to respond after the latest release. Without guards, that has to allow
+// for the spread of every more urgent stage's releases.
+pub spec fn Demands.justify_one(
+  self,
+  plan: Plan,
+  policy: Policy,
+  bounds: [i128?],
+  index: Int,
+) -> Bool {
+  require @describe(plan), 0 <= index < bounds.size, index < plan.tasks.size
+
+  bound = bounds[index] else return true
+  release = latest_release(plan, bounds, index) else return false
+  task = plan.tasks[index]
+  ranked = @ranked[task.processor]
+  responds_within(ranked[task.priority], ranked[..task.priority], bound - release)
+    and (policy == :guarded or every higher in 0..task.priority {
+      is_spread_within(plan, bounds, plan.ranked[task.processor][higher], ranked[higher].jitter)
+    })
+}
+
+pub spec fn is_spread_within(plan: Plan, bounds: [i128?], index: Int, jitter: Int) -> Bool {
+  0 <= index < min(bounds.size, plan.tasks.size)
+    and latest_release(plan, bounds, index) is some(latest)
+    and latest <= earliest_release(plan, index) + jitter
+}
+
+pub spec fn latest_release(plan: Plan, bounds: [i128?], index: Int) -> i128? {
+  require 0 <= index < bounds.size, index < plan.tasks.size
+
+  if plan.tasks[index].position == 0 { 0 } else { bounds[index - 1] }
+}
+
+pub spec fn earliest_release(plan: Plan, index: Int) -> Int {
+  require 0 <= index < plan.tasks.size
+  decreases index
+  claim result >= 0
+
+  if plan.tasks[index].position == 0 { return 0 }
+  earliest_release(plan, index - 1) + plan.tasks[index - 1].cost.best
+}
+
 // Returns a bound for each of the plan's tasks, or none where no finite bound was found.
 pub fn finish_bounds(plan: Plan, policy: Policy) -> List<i128?> {
+  claim result.size == plan.tasks.size and are_sound(plan, policy, result)
+
   match policy {
     :guarded => guarded_bounds(plan)
     :immediate => immediate_bounds(plan, max_effort)
@@ -27,6 +93,11 @@ pub fn finish_bounds(plan: Plan, policy: Policy) -> List<i128?> {
 
 // Each processor's demands in order of priority, with no jitter.
 fn periodic_demands(plan: Plan) -> List<List<Demand>> {
+  claim Demands { ranked: result }.describe(plan)
+  claim every ranked in result {
+    every demand in ranked { demand.jitter == 0 }
+  }
+
   plan.ranked.map(indexes => {
     indexes.map(index => Demand(plan.tasks[index].period, plan.tasks[index].cost.worst))
   })
@@ -63,10 +134,16 @@ fn spare_fractions(demands: [Demand]) -> List<Fraction> {
 // So each stage is bounded by itself. The time that a round is held needn't be added: if the round
 // before was released by its latest time, then this one's guard passes by its own latest time.
 fn guarded_bounds(plan: Plan) -> List<i128?> {
+  claim are_sound(plan, :guarded, result)
+
   demands = periodic_demands(plan)
+  spec supposed = Demands { ranked: demands }
   spares = demands.map(ranked => spare_fractions(ranked))
   var bounds = List<i128?>(), latest: i128? = 0
-  for task in plan.tasks {
+  for index, task in plan.tasks {
+    invariant bounds.size == index and (index == 0 or latest == bounds[index - 1])
+    invariant every done in 0..index { supposed.justify_one(plan, :guarded, bounds, done) }
+
     if task.is_first() { latest = 0 }
     if latest is some(release) and spares[task.processor].get(task.priority) is some(spare) {
       ranked = demands[task.processor]
@@ -78,8 +155,10 @@ fn guarded_bounds(plan: Plan) -> List<i128?> {
     }
 
     bounds.push(latest)
+    prove supposed.justify_one(plan, :guarded, bounds, index)
   }
 
+  prove supposed.justify(plan, :guarded, bounds)
   bounds
 }
 
@@ -88,34 +167,42 @@ type Estimate {
   demands: List<Demand>,
   spares: List<Fraction>,  // ends before the first stage that has no bound
   is_stale: List<Bool>,
+  responses: ProofOnly<List<i128>>,  // as last worked out
 }
   claim are_spares(@demands, @spares)
+  claim @is_stale.size == @demands.size and @responses.size == @demands.size
+  claim every priority in 0..@spares.size {
+    demand = @demands[priority]
+    @is_stale[priority]
+      or responds_within(demand, @demands[..priority], @responses[priority] - demand.jitter)
+  }
 
 // Without guards, the spread of a stage's finishing times is its successor's jitter, which delays
 // less urgent stages, and so on. Bounds start low, and are raised until they all hold together.
 fn immediate_bounds(plan: Plan, effort: Size) -> List<i128?> {
-  var estimates = periodic_demands(plan).map(demands => {
-    Estimate {
-      demands,
-      spares: spare_fractions(demands),
-      is_stale: List.filled(demands.size, true),
-    }
-  })
+  claim are_sound(plan, :immediate, result)
 
+  var estimates = periodic_demands(plan).map(demands => Estimate(demands))
   var bounds = List<i128?>.filled(plan.tasks.size, 0), raises = List.filled(plan.tasks.size, 0)
   earliest = earliest_releases(plan)
 
   var is_settled = false, effort_left: Int = effort
   while not is_settled {
+    invariant are_consistent(plan, estimates, bounds)
+    invariant if is_settled { are_fresh(plan, estimates, bounds, plan.tasks.size) }
+
     is_settled = true
     for index, task in plan.tasks {
+      invariant are_consistent(plan, estimates, bounds)
+      invariant if is_settled { are_fresh(plan, estimates, bounds, index) }
+
       known = bounds[index] else continue
-      if not replace(edit estimates[task.processor].is_stale[task.priority], false) { continue }
+      if not estimates[task.processor].is_stale[task.priority] { continue }
 
       is_repeat = raises[index] > 0
       steps = if is_repeat and effort_left <= 0 { 0 } else { max_steps }
       var steps_left = steps
-      response = estimates[task.processor].response(task.priority, edit steps_left)
+      response = estimates[task.processor].refresh(task.priority, edit steps_left)
       if is_repeat { effort_left -= (steps - steps_left) * task.priority }
 
       found = response.map(time => earliest[index] + time)
@@ -137,13 +224,21 @@ fn immediate_bounds(plan: Plan, effort: Size) -> List<i128?> {
     }
   }
 
+  proof settled_bounds_are_sound(plan, estimates, bounds)
   bounds
 }
 
 // How soon after the start of a round each task can be released.
 fn earliest_releases(plan: Plan) -> List<i128> {
+  claim result.size == plan.tasks.size
+  claim every index, release in result { release == earliest_release(plan, index) }
+
   var releases = List<i128>(), elapsed: i128 = 0
-  for task in plan.tasks {
+  for index, task in plan.tasks {
+    invariant releases.size == index
+    invariant every done, release in releases { release == earliest_release(plan, done) }
+    invariant index == 0 or elapsed == releases[index - 1] + plan.tasks[index - 1].cost.best
+
     if task.is_first() { elapsed = 0 }
     releases.push(elapsed)
     elapsed += task.cost.best
@@ -152,21 +247,53 @@ fn earliest_releases(plan: Plan) -> List<i128> {
   releases
 }
 
-fn Estimate.response(self, priority: Size, edit steps_left: Int) -> i128? {
-  response_time(
-    @demands[priority],
-    @demands[..priority],
-    try @spares.get(priority),
-    edit steps_left,
-  )
+fn Estimate.new(demands: [Demand]) -> Estimate {
+  claim result.demands == demands and every is_stale in result.is_stale { is_stale }
+
+  Estimate {
+    demands,
+    spares: spare_fractions(demands),
+    is_stale: List.filled(demands.size, true),
+    responses: proof_only(demands.map(_ => i128(0))),
+  }
+}
+
+// Works out a stage's response time again.
+fn Estimate.refresh(edit self, priority: Size, edit steps_left: Int) -> i128? {
+  claim @demands == old @demands and @spares == old @spares
+  claim priority < @demands.size and @is_stale == (old @is_stale).with_item_at(priority, false)
+  claim if result is some(time) {
+    priority < @spares.size and @responses == (old @responses).with_item_at(priority, time)
+  } else {
+    @responses == old @responses
+  }
+
+  @is_stale[priority] = false
+  spare = try @spares.get(priority)
+  time = response_time(@demands[priority], @demands[..priority], spare, edit steps_left)
+  @responses = proof_only(@responses.with_item_at(priority, time))
+  time
 }
 
 // A stage with no limit on its jitter can arrive in a burst of any size, so that neither it nor any
 // stage below it has a bound.
 fn Estimate.set_jitter(edit self, priority: Size, jitter: Jitter?) {
+  claim @responses == old @responses and @demands.size == old @demands.size
+  claim every at, demand in @demands {
+    earlier = (old @demands)[at]
+    (demand.period == earlier.period and demand.cost == earlier.cost)
+      and demand.jitter
+        == (if at == priority { jitter else earlier.jitter } else { earlier.jitter })
+      and @is_stale[at] == (at >= priority or (old @is_stale)[at])
+  }
+
+  claim @spares.size
+    == if jitter is none { min(priority, old @spares.size) } else { old @spares.size }
+
   @is_stale[priority..].fill(true)
   if jitter is some(ticks) {
     @demands[priority] = Demand(@demands[priority].period, @demands[priority].cost, ticks)
+    prove every higher in 0..priority { @demands[..higher] == (old @demands)[..higher] }
     prove every lower in 0..@spares.size {
       leaves(@demands[lower], @demands[..lower], @spares[lower])
     } by {

@@ -60,3 +60,73 @@ proof fn jitter_leaves_the_same(earlier: [Demand], demands: [Demand], priority: 
     }
   }
 }
+
+// Each jitter covers the bound before it, and each bound covers its response, unless that's stale.
+spec fn are_consistent(plan: Plan, estimates: [Estimate], bounds: [i128?]) -> Bool {
+  estimates.size == plan.ranked.size
+    and bounds.size == plan.tasks.size
+    and (every processor, indexes in plan.ranked {
+      estimates[processor].demands.size == indexes.size
+    })
+    and every index, task in plan.tasks {
+      estimate = estimates[task.processor]
+      demand = estimate.demands[task.priority]
+      has_spare = task.priority < estimate.spares.size
+      (demand.period == task.period and demand.cost == task.cost.worst)
+        and (not has_spare or is_spread_within(plan, bounds, index, demand.jitter))
+        and if bounds[index] is some(bound) and not estimate.is_stale[task.priority] {
+          has_spare and bound >= earliest_release(plan, index) + estimate.responses[task.priority]
+        }
+    }
+}
+
+// None of the first `count` tasks has a finite bound that's stale.
+spec fn are_fresh(plan: Plan, estimates: [Estimate], bounds: [i128?], count: Int) -> Bool {
+  require are_consistent(plan, estimates, bounds), count <= plan.tasks.size
+
+  every index in 0..count {
+    task = plan.tasks[index]
+    bounds[index] is none or not estimates[task.processor].is_stale[task.priority]
+  }
+}
+
+proof fn settled_bounds_are_sound(plan: Plan, estimates: [Estimate], bounds: [i128?]) {
+  require are_consistent(plan, estimates, bounds),
+    are_fresh(plan, estimates, bounds, plan.tasks.size)
+  claim are_sound(plan, :immediate, bounds)
+
+  demands = Demands { ranked: estimates.map(estimate => estimate.demands) }
+  prove demands.describe(plan)
+  prove every index in 0..bounds.size { demands.justify_one(plan, :immediate, bounds, index) } by {
+    task = plan.tasks[index]
+    estimate = estimates[task.processor]
+    demand = estimate.demands[task.priority]
+    if bounds[index] is some(bound) and latest_release(plan, bounds, index) is some(release) {
+      later_is_enough(
+        demand,
+        estimate.demands[..task.priority],
+        estimate.responses[task.priority] - demand.jitter,
+        bound - release,
+      )
+      prove every higher in 0..task.priority {
+        is_spread_within(
+          plan,
+          bounds,
+          plan.ranked[task.processor][higher],
+          estimate.demands[higher].jitter,
+        )
+      }
+    }
+  }
+
+  prove demands.justify(plan, :immediate, bounds)
+}
+
+proof fn later_is_enough(stage: Demand, higher: [Demand], delay: Int, later: Int) {
+  require responds_within(stage, higher, delay), delay <= later
+  claim responds_within(stage, higher, later)
+
+  prove every round in 0..Int.max_value() { response.fits_by(stage, higher, round, later) } by {
+    prove response.fits_by(stage, higher, round, delay)
+  }
+}
