@@ -4,10 +4,12 @@ part proofs/machine
 
 import random
 import ./alarms { Alarms, off }
+import ./bounds { finish_bounds }
 import ./gate { Gate, Policy, Time }
 import ./kernel { Kernel, Release }
 import ./plan { Plan, Task }
 import ./rules { Activity, History, State, Tally, start_of }
+import ./timing { keeps_within }
 import ./workload { Cost, max_ticks }
 
 // Rounds start before time `duration`, and the run goes on until they have all finished.
@@ -59,6 +61,11 @@ pub fn simulate<E>(
   // The run follows the rules, and ends only when every stage has finished all of its rounds.
   claim if succeeds {
     identical(result.plan, plan) and result.run == run and result.is_complete()
+  }
+
+  // No round finishes later than the bound that's calculated for it.
+  claim if succeeds and finish_bounds(plan, run.policy) returns bounds {
+    keeps_within(result, bounds)
   }
 
   if not fits_clock(plan, run.duration) { fail TooLong {} }

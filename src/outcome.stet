@@ -18,10 +18,26 @@ pub data Outcome {
 
 // Returns an outcome for each of the plan's tasks.
 pub fn measure(workload: Workload, plan: Plan, run: Run) -> List<Outcome> {
+  // Each task's bound is the one that was calculated for it, under this run's policy.
+  claim if succeeds { has_bounds(result, finish_bounds(plan, run.policy)) }
+
   // No delay is reported beside a bound that it breaks.
   claim if succeeds { result.all(outcome => outcome.is_within_bound()) }
 
-  var outcomes = finish_bounds(plan, run.policy).map(bound => Outcome { bound })
+  bounds = finish_bounds(plan, run.policy)
+  observed = observe(workload, plan, run)
+  outcomes =
+    List.filled_by(bounds.size, index => Outcome { ..observed[index], bound: bounds[index] })
+  if not outcomes.all(outcome => outcome.is_within_bound()) {
+    panic("a delay is over its bound, so it was measured wrongly")
+  }
+
+  outcomes
+}
+
+// Runs the plan, and returns outcomes that have no bounds yet.
+fn observe(workload: Workload, plan: Plan, run: Run) -> List<Outcome> {
+  var outcomes = List.filled(plan.tasks.size, Outcome { bound: none })
   var latest_arrivals = List<(Time, Int)>.filled(plan.tasks.size, (0, 0))
   simulate(plan, run, event => {
     edit outcome = outcomes[event.task]
@@ -38,11 +54,12 @@ pub fn measure(workload: Workload, plan: Plan, run: Run) -> List<Outcome> {
     }
   })
 
-  if not outcomes.all(outcome => outcome.is_within_bound()) {
-    panic("a delay is over its bound, so the analysis or the kernel has a bug")
-  }
-
   outcomes
+}
+
+spec fn has_bounds(outcomes: [Outcome], bounds: [i128?]) -> Bool {
+  outcomes.size == bounds.size
+    and every index, outcome in outcomes { outcome.bound == bounds[index] }
 }
 
 fn Outcome.is_within_bound(self) -> Bool {

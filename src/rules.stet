@@ -112,13 +112,15 @@ spec fn State.with_activity(self, processor: Int, activity: Activity) -> State {
   State { ..self, processors: @processors.with_item_at(processor, activity) }
 }
 
-// Whether time may pass with no event. It may if nothing is due before `until`.
+// Whether time may pass with no event. It may if nothing is due before `until`, and no round has
+// had its worst cost without finishing.
 pub spec fn State.may_wait(self, plan: Plan, run: Run, until: Int) -> Bool {
   require @fits(plan)
 
   until > @now
     and (every index in 0..plan.tasks.size { @has_no_arrival_due(plan, run, index, until) })
     and (every index in 0..plan.tasks.size { @has_no_release_due(plan, run, index, until) })
+    and (every index, tally in @tasks { tally.spent < plan.tasks[index].cost.worst })
     and every processor in 0..plan.ranked.size { @has_no_switch_due(plan, processor, until) }
 }
 
