@@ -2,6 +2,7 @@ import ./machine { Run, simulate }
 import ./parse { parse }
 import ./samples
 import ./workload { max_ticks }
+import ./worst_case { tiny_workload, worst_delays }
 
 fn bounds_of(text: Str, policy: Policy) -> Text { shown(finish_bounds(Plan(parse(text)), policy)) }
 
@@ -124,5 +125,62 @@ test "with guards, only an overload at or before a stage leaves it without a bou
     is_overloaded = rivals.sum(other => all_periods / other.period * other.cost.worst) > all_periods
     expect (bounds[index] is none)
       == (is_overloaded or (not task.is_first() and bounds[index - 1] is none))
+  }
+}
+
+fn worst_of(text: Str, policy: Policy) -> Text {
+  worst_delays(Plan(parse(text)), policy, limit: 1000).map(delay => "{delay}").join(" ")
+}
+
+const crane: Str = embed "../examples/crane.chains"
+
+// Drawn costs seldom get there: a default run without guards shows 54 for the trolley.
+test "on the crane, the trolley can reach its bound, with guards and without" {
+  expect worst_of(crane, :guarded) == "30 40 44 46 54 68 40"
+  expect bounds_of(crane, :guarded) == "30 40 44 46 64 82 40"
+  expect worst_of(crane, :immediate) == "30 40 44 46 54 68 68"
+  expect bounds_of(crane, :immediate) == "30 40 44 46 64 82 68"
+}
+
+test "some choice of costs takes every stage of a chain to its bound" {
+  text = """
+    processor a
+    processor b
+    processor c
+    chain noise period 8 deadline 2
+      stage work on a cost 1..2
+    chain relay period 12 deadline 9
+      stage send on a cost 1..4
+      stage pass on b cost 3
+      stage receive on c cost 1..2
+    chain victim period 12 deadline 6 offset 6
+      stage work on b cost 5..6
+    chain hum period 12 deadline 1 offset 9
+      stage work on c cost 1
+    """
+  for policy in Policy.all { expect worst_of(text, policy) == bounds_of(text, policy) }
+}
+
+test "no choice of costs takes a chain past its bounds, or a run past the worst choice" (
+  seed: Int,
+) {
+  plan = Plan(tiny_workload(seed))
+  for policy in Policy.all {
+    bounds = finish_bounds(plan, policy)
+    expect policy == :immediate or bounds.all(bound => bound is not none)
+
+    // Without guards a stage may have no bound, and then the search has to stop somewhere.
+    limit = Int(bounds.map(bound => bound else 0).max() else 0)
+    worst = worst_delays(plan, policy, limit)
+    for index, found in bounds {
+      if found is some(bound) { expect worst[index] <= bound }
+    }
+
+    if bounds.any(bound => bound is none) { continue }
+
+    simulate(plan, Run { policy, duration: 200, seed }, event => {
+      task = plan.tasks[event.task]
+      expect event.time - (task.offset + event.round * task.period) <= worst[event.task]
+    })
   }
 }
