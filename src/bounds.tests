@@ -136,6 +136,7 @@ const crane: Str = embed "../examples/crane.chains"
 
 // Drawn costs seldom get there: a default run without guards shows 54 for the trolley.
 test "on the crane, the trolley can reach its bound, with guards and without" {
+  set_time_limit(120s)
   expect worst_of(crane, :guarded) == "30 40 44 46 54 68 40"
   expect bounds_of(crane, :guarded) == "30 40 44 46 64 82 40"
   expect worst_of(crane, :immediate) == "30 40 44 46 54 68 68"
@@ -161,9 +162,13 @@ test "some choice of costs takes every stage of a chain to its bound" {
   for policy in Policy.all { expect worst_of(text, policy) == bounds_of(text, policy) }
 }
 
-test "no choice of costs takes a chain past its bounds, or a run past the worst choice" (
-  seed: Int,
-) {
+test "no choice of costs beats a bound, and no run beats the worst choice" (seed: Int) {
+  check_worst_cases(seed)
+}
+
+test "that holds too where a run's last round is its slowest" { check_worst_cases(26321) }
+
+fn check_worst_cases(seed: Int) {
   plan = Plan(tiny_workload(seed))
   for policy in Policy.all {
     bounds = finish_bounds(plan, policy)

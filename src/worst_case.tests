@@ -1,8 +1,8 @@
 // Finds the true worst delays of a small workload, by playing every choice of costs tick by tick,
-// for ever. It shares nothing with the kernels, the machine or the analysis.
+// in runs of every length. It shares nothing with the kernels, the machine or the analysis.
 import random
 import ./gate { Policy }
-import ./plan { Plan }
+import ./plan { Plan, Task }
 import ./workload { Chain, Cost, Stage, Workload }
 
 // One stage's rounds, counted back from the latest to start, so that states repeat.
@@ -11,9 +11,11 @@ data Queue {
   released: Int = 0,    // of those
   spent: Int = 0,       // on the oldest
   guard_left: Int = 0,  // ticks
+  age: Int = 0,  // of the latest to start, by the end of this tick
 }
 
-data World { now: Int, queues: List<Queue> }
+// Once rounds stop starting, the last ones can be slower than any in a run that goes on.
+data World { now: Int, queues: List<Queue>, is_ending: Bool = false }
 
 // The longest that each task can take. A run is given up once a delay is over `limit`.
 pub fn worst_delays(plan: Plan, policy: Policy, limit: Int) -> List<Int> {
@@ -32,7 +34,7 @@ pub fn worst_delays(plan: Plan, policy: Policy, limit: Int) -> List<Int> {
     for index, delay in delays { worst[index] = max(worst[index], delay) }
     if delays.any(delay => delay > limit) { continue }
 
-    world.now += 1
+    if not world.is_ending { world.now += 1 }
     if world.now == last_offset + cycle { world.now = last_offset }
     for outcome in world.after_tick(plan) {
       if seen.has(outcome) { continue }
@@ -44,12 +46,21 @@ pub fn worst_delays(plan: Plan, policy: Policy, limit: Int) -> List<Int> {
   worst
 }
 
+fn starts_at(task: Task, time: Int) -> Bool {
+  time >= task.offset and (time - task.offset) % task.period == 0
+}
+
 fn World.start_and_release(edit self, plan: Plan, policy: Policy) {
   is_idle = plan.ranked.map(indexes => indexes.all(index => @queues[index].released == 0))
   for index, task in plan.tasks {
     upstream = if task.is_first() { 0 } else { @queues[index - 1].unfinished }
     edit queue = @queues[index]
-    if @now >= task.offset and (@now - task.offset) % task.period == 0 { queue.unfinished += 1 }
+    queue.age = if queue.unfinished == 0 { 0 } else { queue.age + 1 }
+    if not @is_ending and starts_at(task, @now) {
+      queue.unfinished += 1
+      queue.age = 1
+    }
+
     if is_idle[task.processor] { queue.guard_left = 0 }
     while queue.released < queue.unfinished - upstream and queue.guard_left == 0 {
       queue.released += 1
@@ -60,9 +71,8 @@ fn World.start_and_release(edit self, plan: Plan, policy: Policy) {
 
 // How old this task's oldest unfinished round will be when the tick ends.
 fn World.delay_after_tick(self, plan: Plan, index: Size) -> Int {
-  task = plan.tasks[index]
-  if @queues[index].unfinished == 0 { return 0 }
-  (@queues[index].unfinished - 1) * task.period + (@now - task.offset) % task.period + 1
+  queue = @queues[index]
+  if queue.unfinished == 0 { 0 } else { (queue.unfinished - 1) * plan.tasks[index].period + queue.age }
 }
 
 // Each running round may finish once it has had its best cost, and has to by its worst.
@@ -87,7 +97,9 @@ fn World.after_tick(self, plan: Plan) -> List<World> {
     worlds = choices
   }
 
-  worlds
+  // It makes a difference to stop only where a round would start.
+  if @is_ending or not plan.tasks.any(task => starts_at(task, @now)) { return worlds }
+  worlds + worlds.map(world => World { ..world, now: 0, is_ending: true })
 }
 
 // Makes two or three chains with uneven costs, whose periods soon line up. No processor is overloaded.
