@@ -17,28 +17,14 @@ spec fn holds_earlier(nodes: [Time], node: Int) -> Bool {
 // When each alarm is set for. There may be more than were asked for.
 pub spec fn Alarms.times(self) -> [Time] { @nodes[@leaves..] }
 
-proof fn root_is_earliest(alarms: Alarms, node: Int) {
-  require 1 <= node < alarms.nodes.size
-  decreases node
-  claim alarms.nodes[1] <= alarms.nodes[node]
-
-  if node > 1 {
-    root_is_earliest(alarms, node / 2)
-    prove holds_earlier(alarms.nodes, node / 2)
-  }
-}
-
 proof fn comes_from_an_alarm(alarms: Alarms, node: Int) {
   require 1 <= node < alarms.nodes.size
   decreases alarms.nodes.size - node
   claim any time in alarms.times() { alarms.nodes[node] == time }
 
   if node < alarms.leaves {
-    prove holds_earlier(alarms.nodes, node)
     comes_from_an_alarm(alarms, 2 * node)
     comes_from_an_alarm(alarms, 2 * node + 1)
-  } else {
-    prove alarms.times()[node - alarms.leaves] == alarms.nodes[node]
   }
 }
 
@@ -54,9 +40,7 @@ pub fn Alarms.next_time(self) -> Time {
   claim every time in @times() { result <= time }
   claim any time in @times() { result == time }
 
-  prove every node in 1..@nodes.size { @nodes[1] <= @nodes[node] } by {
-    root_is_earliest(self, node)
-  }
+  prove every node in 1..@nodes.size { @nodes[1] <= @nodes[node] }
 
   proof comes_from_an_alarm(self, 1)
   @nodes[1]
@@ -84,10 +68,8 @@ pub fn Alarms.set(edit self, alarm: Size, time: Time) {
   @nodes[node] = time
   while node > 1 {
     invariant 1 <= node < @nodes.size and @nodes[node] == earliest
-    invariant @nodes[@leaves..] == (old self).times().with_item_at(alarm, time)
     invariant every other in 1..@leaves { other == node / 2 or holds_earlier(@nodes, other) }
 
-    prove node ^ 1 == if node % 2 == 0 { node + 1 } else { node - 1 }
     earliest = min(earliest, @nodes[node ^ 1])
     node >>= 1
     @nodes[node] = earliest

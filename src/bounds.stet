@@ -110,21 +110,15 @@ fn spare_fractions(demands: [Demand]) -> List<Fraction> {
 
   var load = Load(), spares = List<Fraction>()
   for at, demand in demands {
+    // The load is exactly that of the stages so far.
     invariant spares.size == at and are_spares(demands, spares) and is_load_of(demands[..at], load)
 
     spec earlier = load
     spare = load.spare()
     load.add(demand.cost, demand.period)
     proof load_grows(demands[..at], demand, earlier, load)
-    prove demands[..at] + [demand] == demands[..at + 1]
     if load.is_overload() { break }
     spares.push(spare else panic("a stage fitted, so there was room for it"))
-    prove leaves_over(
-      demand,
-      demands[..at],
-      spares[at],
-      Multiple { value: earlier.capacity.value() }.value,
-    )
   }
 
   spares
@@ -155,10 +149,8 @@ fn guarded_bounds(plan: Plan) -> List<i128?> {
     }
 
     bounds.push(latest)
-    prove supposed.justify_one(plan, :guarded, bounds, index)
   }
 
-  prove supposed.justify(plan, :guarded, bounds)
   bounds
 }
 
@@ -188,6 +180,7 @@ fn immediate_bounds(plan: Plan, effort: Size) -> List<i128?> {
 
   var is_settled = false, effort_left: Int = effort
   while not is_settled {
+    // A pass that raises no jitter leaves no bound stale.
     invariant are_consistent(plan, estimates, bounds)
     invariant if is_settled { are_fresh(plan, estimates, bounds, plan.tasks.size) }
 
@@ -235,8 +228,6 @@ fn earliest_releases(plan: Plan) -> List<i128> {
 
   var releases = List<i128>(), elapsed: i128 = 0
   for index, task in plan.tasks {
-    invariant releases.size == index
-    invariant every done, release in releases { release == earliest_release(plan, done) }
     invariant index == 0 or elapsed == releases[index - 1] + plan.tasks[index - 1].cost.best
 
     if task.is_first() { elapsed = 0 }
@@ -293,7 +284,6 @@ fn Estimate.set_jitter(edit self, priority: Size, jitter: Jitter?) {
   @is_stale[priority..].fill(true)
   if jitter is some(ticks) {
     @demands[priority] = Demand(@demands[priority].period, @demands[priority].cost, ticks)
-    prove every higher in 0..priority { @demands[..higher] == (old @demands)[..higher] }
     prove every lower in 0..@spares.size {
       leaves(@demands[lower], @demands[..lower], @spares[lower])
     } by {

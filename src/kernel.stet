@@ -105,7 +105,6 @@ pub fn Kernel.next_timer(self) -> Time? {
     }
   }
 
-  proof heap_root_is_minimum(@held.items(), is_sooner)
   @held.peek()?.time
 }
 
@@ -171,7 +170,6 @@ pub inline fn Kernel.release_next(edit self, now: Time) -> Release? {
     @held.pop(is_sooner)
   }
 
-  proof heap_root_is_minimum(@held.items(), is_sooner)
   while @due.last() is some(priority) {
     invariant is_heap(@held.items(), is_sooner)
       and are_tracked(@gates, @due, @held.items(), @idle_at)

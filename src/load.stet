@@ -74,7 +74,5 @@ proof fn common_multiple(capacity: Int, period: Int, common: Int) {
   claim multiple % period == 0 and multiple / period == capacity / common
 
   quotient = capacity / period * (period / common) + capacity % period / common
-  prove capacity == quotient * common
   prove capacity / common == quotient
-  prove multiple == quotient * period
 }

@@ -72,6 +72,7 @@ pub fn simulate<E>(
 
   var machine = Machine(plan, run)
   loop {
+    // Between moments, every handoff has been made and every processor scheduled.
     invariant machine.agrees(plan) and machine.history.run == run
     invariant machine.has_handed_off() and machine.touched.size == 0
 
@@ -84,7 +85,6 @@ pub fn simulate<E>(
       return machine.history
     }
 
-    prove now >= machine.history.state.now
     proof nothing_is_due(machine, plan, now)
     proof waiting_agrees(machine, plan, now)
     machine.history = proof_only(machine.history.at(now))
@@ -97,6 +97,7 @@ pub fn simulate<E>(
     }
 
     while machine.starts.next_time() == now {
+      // This moment's finishes are over.
       invariant machine.is_at(plan, run, now)
         and machine.has_handed_off()
         and machine.has_no_finish_due()

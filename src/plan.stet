@@ -101,8 +101,6 @@ pub fn Plan.by_shares(take unranked: List<Task>, processor_count: Size) -> Plan 
 
   var tasks = copy unranked, ranked = List.filled(processor_count, List<Size>())
   for at, index in order {
-    invariant tasks.size == unranked.size
-    invariant every k, task in tasks { task == Task { ..unranked[k], priority: task.priority } }
     invariant every i in 0..at {
       task = tasks[order[i]]
       task.processor < ranked.size
@@ -116,12 +114,6 @@ pub fn Plan.by_shares(take unranked: List<Task>, processor_count: Size) -> Plan 
           and tasks[k].processor == processor
           and tasks[k].priority == priority
           and every i in at..order.size { goes_before(unranked, k, order[i]) }
-      }
-    }
-
-    invariant every indexes in ranked {
-      every lower in 0..indexes.size {
-        every higher in 0..lower { goes_before(unranked, indexes[higher], indexes[lower]) }
       }
     }
 
@@ -140,10 +132,7 @@ fn tasks_of(workload: Workload) -> List<Task> {
 
   var tasks = List<Task>()
   for chain_index, chain in workload.chains {
-    invariant are_chains(tasks)
-    invariant tasks.size == workload.chains[..chain_index].sum(done => done.stages.size)
     invariant tasks.size == 0 or tasks[tasks.size - 1].chain == chain_index - 1
-    invariant every task in tasks { is_declared(workload, task) }
 
     shares = shares_of(chain)
     tasks.append(List.filled_by(chain.stages.size, position => Task {

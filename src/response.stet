@@ -99,9 +99,7 @@ pub fn response_time(
       continue
     }
 
-    prove has_room(stage, higher, round, window)
     worst = max(worst, window + stage.jitter - round * stage.period)
-    prove fits_by(stage, higher, round, worst - stage.jitter)
     round += 1
     prove first_rounds_fit(stage, higher, round, worst - stage.jitter)
     if window + stage.jitter <= round * stage.period {

@@ -11,7 +11,7 @@ data Queue {
   released: Int = 0,    // of those
   spent: Int = 0,       // on the oldest
   guard_left: Int = 0,  // ticks
-  age: Int = 0,  // of the latest to start, by the end of this tick
+  age: Int = 0,         // of the latest to start, by the end of this tick
 }
 
 // Once rounds stop starting, the last ones can be slower than any in a run that goes on.
@@ -72,7 +72,11 @@ fn World.start_and_release(edit self, plan: Plan, policy: Policy) {
 // How old this task's oldest unfinished round will be when the tick ends.
 fn World.delay_after_tick(self, plan: Plan, index: Size) -> Int {
   queue = @queues[index]
-  if queue.unfinished == 0 { 0 } else { (queue.unfinished - 1) * plan.tasks[index].period + queue.age }
+  if queue.unfinished == 0 {
+    0
+  } else {
+    (queue.unfinished - 1) * plan.tasks[index].period + queue.age
+  }
 }
 
 // Each running round may finish once it has had its best cost, and has to by its worst.
@@ -89,7 +93,13 @@ fn World.after_tick(self, plan: Plan) -> List<World> {
       queue = choice.queues[index]
       if queue.spent < cost.worst { choices.push(choice) }
       if queue.spent >= cost.best {
-        choice.queues[index] = Queue { ..queue, unfinished: queue.unfinished - 1, released: queue.released - 1, spent: 0 }
+        choice.queues[index] = Queue {
+          ..queue,
+          unfinished: queue.unfinished - 1,
+          released: queue.released - 1,
+          spent: 0,
+        }
+
         choices.push(choice)
       }
     }
@@ -102,7 +112,8 @@ fn World.after_tick(self, plan: Plan) -> List<World> {
   worlds + worlds.map(world => World { ..world, now: 0, is_ending: true })
 }
 
-// Makes two or three chains with uneven costs, whose periods soon line up. No processor is overloaded.
+// Makes two or three chains with uneven costs, whose periods soon line up. No processor is
+// overloaded.
 pub fn tiny_workload(seed: Int) -> Workload {
   var rng = random.new(seed), chains = List<Chain>(), free = List.filled(rng.between(2, 3), 24)
   processors = List.filled_by(free.size, index => "p{index}")
@@ -115,12 +126,22 @@ pub fn tiny_workload(seed: Int) -> Workload {
       if room == 0 { continue }
       worst = rng.between(1, room)
       free[processor] -= worst * 24 / period
-      stages.push(Stage { name: "s{position}", processor, cost: Cost { best: rng.between(1, worst), worst } })
+      stages.push(Stage {
+        name: "s{position}",
+        processor,
+        cost: Cost { best: rng.between(1, worst), worst },
+      })
     }
 
     if stages.is_empty() { continue }
     deadline = rng.between(1, 2 * period)
-    chains.push(Chain { name: "c{chain_index}", period, deadline, offset: rng.below(period), stages })
+    chains.push(Chain {
+      name: "c{chain_index}",
+      period,
+      deadline,
+      offset: rng.below(period),
+      stages,
+    })
   }
 
   Workload { processors, chains }

@@ -23,13 +23,8 @@ proof fn load_grows(higher: [Demand], stage: Demand, earlier: Load, load: Load) 
     stage.cost * span <= stage.period * (span - earlier.used.value())
   }
 
-  prove every other in higher { longer % other.period == 0 } by {
-    prove longer == longer / span * (span / other.period) * other.period
-  }
-
   response.steady_work_scales(higher, span, longer)
   prove steady_work(higher, longer) * span == earlier.used.value() * (longer / span) * span
-  prove steady_work(higher, longer) == earlier.used.value() * (longer / span)
   prove longer.ceil_div(stage.period) == longer / stage.period
   if load.used.value() <= longer {
     response.multiplying_keeps_order(load.used.value(), longer, stage.period)
@@ -49,16 +44,6 @@ proof fn jitter_leaves_the_same(earlier: [Demand], demands: [Demand], priority: 
 
   require leaves(earlier[priority], earlier[..priority], spare)
   claim leaves(demands[priority], demands[..priority], spare)
-
-  prove every span: Multiple {
-    if leaves_over(earlier[priority], earlier[..priority], spare, span.value) {
-      leaves_over(demands[priority], demands[..priority], spare, span.value)
-    }
-  } by {
-    prove every count in 0..=priority {
-      steady_work(earlier[..count], span.value) == steady_work(demands[..count], span.value)
-    }
-  }
 }
 
 // Each jitter covers the bound before it, and each bound covers its response, unless that's stale.
@@ -96,7 +81,6 @@ proof fn settled_bounds_are_sound(plan: Plan, estimates: [Estimate], bounds: [i1
   claim are_sound(plan, :immediate, bounds)
 
   demands = Demands { ranked: estimates.map(estimate => estimate.demands) }
-  prove demands.describe(plan)
   prove every index in 0..bounds.size { demands.justify_one(plan, :immediate, bounds, index) } by {
     task = plan.tasks[index]
     estimate = estimates[task.processor]
@@ -108,25 +92,11 @@ proof fn settled_bounds_are_sound(plan: Plan, estimates: [Estimate], bounds: [i1
         estimate.responses[task.priority] - demand.jitter,
         bound - release,
       )
-      prove every higher in 0..task.priority {
-        is_spread_within(
-          plan,
-          bounds,
-          plan.ranked[task.processor][higher],
-          estimate.demands[higher].jitter,
-        )
-      }
     }
   }
-
-  prove demands.justify(plan, :immediate, bounds)
 }
 
 proof fn later_is_enough(stage: Demand, higher: [Demand], delay: Int, later: Int) {
   require responds_within(stage, higher, delay), delay <= later
   claim responds_within(stage, higher, later)
-
-  prove every round in 0..Int.max_value() { response.fits_by(stage, higher, round, later) } by {
-    prove response.fits_by(stage, higher, round, delay)
-  }
 }

@@ -165,14 +165,10 @@ proof fn nothing_is_left(machine: Machine, plan: Plan, index: Int) {
 
   state = machine.history.state
   task = plan.tasks[index]
-  prove machine.wakeups.times()[task.processor] == off
-  prove machine.processors[task.processor].kernel.running() is none
   prove not machine.processors[task.processor].kernel.has_work(task.priority)
   prove state.tasks[index].finished == state.tasks[index].arrived
   if task.position > 0 {
     nothing_is_left(machine, plan, index - 1)
-    prove task.offset == plan.tasks[index - 1].offset
-      and task.period == plan.tasks[index - 1].period
   } else {
     prove state.tasks[index].arrived >= 0
   }

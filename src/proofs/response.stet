@@ -32,7 +32,6 @@ proof fn periods_line_up(stage: Demand, higher: [Demand], spare: Int, count: Int
     steady_work_scales(higher, shift, span.value)
     prove count * (stage.cost * span.value)
       <= count * (stage.period * (span.value - steady_work(higher, span.value)))
-    prove (count * stage.cost + steady_work(higher, shift)) * span.value <= shift * span.value
   }
 
   prove every round in 0..Int.max_value() { fits_by(stage, higher, round, delay) } by {
@@ -61,7 +60,6 @@ proof fn rounds_repeat(
       if has_room(stage, higher, round - count, window) { fits_by(stage, higher, round, delay) }
     } by {
       work_splits(higher, window, shift)
-      prove has_room(stage, higher, round, window + shift)
     }
   }
 }
@@ -102,23 +100,15 @@ proof fn later_round_fits(
   window = round * stage.period + delay
   work_is_nearly_linear(higher, window, span)
   prove total_surplus(higher) >= 0
-  prove work >= 1
-  prove first >= 1
   multiplying_keeps_order(spare * span, whole * free, first)
   multiplying_keeps_order(work * whole, first * spare, span)
   prove work * span <= first * free
-  prove (round - count) * (stage.cost * span) <= (round - count) * (stage.period * free)
-  prove ((round + 1) * stage.cost + most_work(higher, window)) * span <= window * span
-  prove has_room(stage, higher, round, window)
 }
 
 proof fn jitter_adds_work(stages: [Demand], window: Int) {
   claim steady_work(stages, window) <= most_work(stages, window)
 
-  if stages.last() is some(stage) {
-    jitter_adds_work(stages[..stages.size - 1], window)
-    prove window.ceil_div(stage.period) <= (window + stage.jitter).ceil_div(stage.period)
-  }
+  if stages.last() is some(stage) { jitter_adds_work(stages[..stages.size - 1], window) }
 }
 
 proof fn work_splits(stages: [Demand], window: Int, shift: Int) {
@@ -140,7 +130,6 @@ pub proof fn steady_work_scales(stages: [Demand], a: Int, b: Int) {
     steady_work_scales(stages[..stages.size - 1], a, b)
     prove a.ceil_div(stage.period) * stage.period == a
       and b.ceil_div(stage.period) * stage.period == b
-    prove a.ceil_div(stage.period) * b == b.ceil_div(stage.period) * a
   }
 }
 

@@ -161,8 +161,6 @@ proof fn steps_are_within(analysis: Analysis, steps: [Step]) {
       prove is_orderly(analysis, state, event.task)
         and finishes_in_time(analysis, state, event.task)
     }
-
-    prove is_within(analysis.plan, analysis.bounds, step)
   }
 }
 
@@ -248,7 +246,6 @@ proof fn bounds_rise(analysis: Analysis, index: Int) {
   }
 
   task = analysis.plan.tasks[index]
-  prove analysis.demands.justify_one(analysis.plan, analysis.run.policy, analysis.bounds, index)
   if index > 0 { bounds_rise(analysis, index - 1) }
   if analysis.bounds[index] is some(bound)
       and latest_release(analysis.plan, analysis.bounds, index) is some(latest) {
@@ -320,7 +317,6 @@ proof fn wait_is_on_time(analysis: Analysis, state: State, next: State, index: I
   bounds_rise(analysis, index)
   prove is_orderly(analysis, state, index) and releases_in_time(analysis, state, index)
   prove state.has_no_arrival_due(analysis.plan, analysis.run, index, next.now)
-  prove state.has_no_release_due(analysis.plan, analysis.run, index, next.now)
   prove releases_in_time(analysis, next, index)
 }
 
@@ -329,11 +325,8 @@ proof fn window_opens(analysis: Analysis, state: State, index: Int) {
   claim is_in_window(analysis, state, state, index)
 
   task = analysis.plan.tasks[index]
-  prove is_orderly(analysis, state, index)
   prove every count in 0..task.priority + 2 {
     all_served(analysis, state, state, task.processor, count) >= 0
-  } by {
-    prove count == 0 or is_orderly(analysis, state, analysis.plan.ranked[task.processor][count - 1])
   }
 }
 
