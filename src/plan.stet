@@ -152,6 +152,13 @@ fn tasks_of(workload: Workload) -> List<Task> {
 }
 
 fn shares_of(chain: Chain) -> List<Int> {
+  // The shares add up to the chain's deadline, and are in proportion to its stages' worst costs.
+  spec total = chain.stages.map(stage => stage.cost.worst).sum()
+  claim result.size == chain.stages.size and result.sum() == chain.deadline
+  claim every i, stage in chain.stages {
+    (result[i] - 1) * total < chain.deadline * stage.cost.worst < (result[i] + 1) * total
+  }
+
   divide_deadline(chain.deadline, chain.stages.map(stage => stage.cost.worst))
 }
 
