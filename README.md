@@ -71,21 +71,32 @@ It exits with 0 once it has run, even if a chain is late, and with 2 if it can't
 ## How it works
 A stage's guard is one timestamp, set a period ahead at each release. The next round waits until then, or until its processor goes idle. The bounds come from busy-window analysis, after Sun and Liu, "Synchronization Protocols in Distributed Real-Time Systems" (1996).
 
-In src/, `plan` sets the priorities, `gate` is a guard, `kernel` schedules one processor, `machine` is the simulated hardware, and `bounds` and `response` do the analysis.
+In src/, `plan` sets the priorities, `gate` is a guard, `kernel` schedules one processor, `machine` is the simulated hardware, and `bounds` and `response` do the analysis. `rules`, `timing` and proofs/ hold only proofs, and add nothing to the program.
 
 It simulates about ten million runs of a stage each second, in memory that doesn't grow with the run or with a backlog. The analysis is quadratic in the stages on one processor, and takes about four seconds for 10,000.
 
 ## What's proved, checked and tested
-**Proved**
-- A guard never releases more rounds than were handed to it.
-- A guarded stage's releases are at least a period apart, unless its processor went idle between them, and a guard refuses a waiting round for no other reason.
+**Proved** of every run, with guards and without, for any workload and any costs in the declared ranges:
+- No stage starts a round before its predecessor has finished that round, or before the round is released.
+- With guards, a stage's releases are at least a period apart, unless its processor ran out of released work between them.
+- No stage finishes a round later than a finite bound that was calculated for it. That includes the bounds from the looser formula.
+- Rounds start on time. A round is held only by a guard that hasn't passed, and never on an idle processor. A run doesn't end until every round has finished.
+- A processor always runs its most urgent released stage, and gives each round a cost within its range.
+
+src/rules.stet says what a run may do, in terms of its events. The machine and its kernels are proved to follow those rules, and src/timing.stet proves that any run which follows them keeps within the bounds.
+
+**Proved** of the plan and the report:
 - A chain's shares add up to its deadline, and each is less than a tick from its exact proportion.
+- On each processor, a smaller share has the higher priority, and a tie goes to the stage that was declared first.
+- A `safe` cell is `yes` exactly when the bound beside it is within the deadline that it's compared with. That it's given its own chain's bound and deadline is only tested.
 
-The first two are about a guard, given the handoffs, the time and the idle moments that it's told of. That the kernel tells it the truth, and asks it in time, is only tested.
+The proofs start from the workload as it was read, and stop at the events and the calculated bounds. They're about runs that reach their end, so they don't rule out a panic, a refusal or a run that never ends. Nor do they say that a bound is finite or tight.
 
-**Checked on every report:** no observed delay is over its bound. The program would stop with a panic before it printed one.
+**Checked as it runs:** no measured delay is over its bound, and no arithmetic overflows. If either happened, the program would stop with a panic in place of a report.
 
 **Only tested**
-- No stage starts before its predecessor finishes that round, every round finishes, the most urgent stage runs, and costs are the same with guards as without. On generated workloads, the events are checked against the rules, and against a plain model that goes tick by tick.
-- The bounds hold for any costs in the declared ranges. They're compared with generated runs, with worst cases played tick by tick, and with examples from the literature.
-- Reading the input, ranking the stages and laying out the report.
+- A guarded stage has a finite bound unless it or an earlier stage is overloaded.
+- The bounds aren't needlessly loose. They're compared with examples from the literature, with one processor's worst cases, and with the true worst cases of whole chains, which a search finds by playing every choice of costs. That search shows that the crane's `trolley` can really take 68 ticks without guards.
+- Each round costs the same with guards as without.
+- Runs end, even with a backlog of millions of rounds, and a run that could overflow the clock is refused.
+- Reading the input, measuring the delays and counts, and laying out the report and the trace. On generated workloads, the events and the counts are compared with a plain model that goes tick by tick.

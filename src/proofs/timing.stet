@@ -1,3 +1,4 @@
+// What stays true at each step of a run, and the lemmas that carry it over an event or a wait.
 part of timing
 
 spec type Analysis { plan: Plan, run: Run, demands: Demands, bounds: List<i128?> }
