@@ -141,3 +141,9 @@ test "by default, each chain gets 1,000 rounds, unless that's too slow or overfl
     "chain a period {max_ticks}{stage}chain b period {max_ticks / 10}\nstage s on p cost {max_ticks}"
   ) == 500 * max_ticks
 }
+
+test "a default run that's cut short still reaches a late offset" {
+  offset = 100_000_000
+  stage = "offset {offset}\nstage s on p cost 1\n"
+  expect default_for("chain quick period 2 {stage}chain slow period 30000 {stage}") > offset
+}
