@@ -1,6 +1,7 @@
 import ./model
 import ./parse { parse }
 import ./samples
+import ./workload { Workload }
 
 fn events_of(plan: Plan, run: Run) -> List<Event> {
   var events = List<Event>()
@@ -146,4 +147,28 @@ test "a default run that's cut short still reaches a late offset" {
   offset = 100_000_000
   stage = "offset {offset}\nstage s on p cost 1\n"
   expect default_for("chain quick period 2 {stage}chain slow period 30000 {stage}") > offset
+}
+
+// How many times stages run, if rounds start before this time.
+fn runs_before(workload: Workload, time: Int) -> i128 {
+  workload.chains.filter(chain => chain.offset < time).sum(chain => {
+    i128((time - 1 - chain.offset) / chain.period + 1) * chain.stages.size
+  })
+}
+
+test "by default, a chain misses a round only if the run would be too slow with it" (seed: Int) {
+  var rng = random.new(seed), workload = samples.small_workload(seed)
+  for edit chain in workload.chains {
+    chain.period *= Int(10).pow(rng.below(7))
+    chain.offset *= Int(10).pow(rng.below(13))
+  }
+
+  duration = default_duration(Plan(workload))
+  expect runs_before(workload, duration) <= 10_000_000
+  for chain in workload.chains {
+    for round in [0, 1, 100, 999] {
+      start = chain.offset + round * chain.period
+      expect start < duration or runs_before(workload, start + 1) > 10_000_000
+    }
+  }
 }
