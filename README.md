@@ -48,7 +48,7 @@ A chain starts a round at `offset`, and once every `period` after that. The dead
 
 | Option | Meaning |
 |-|-|
-| `--for TICKS` | Start rounds for this long, and then let them all finish. The default is 1,000 of the longest period, or less if stages would run over ten million times |
+| `--for TICKS` | Start rounds for this long, and then let them all finish. The default gives every chain at least 1,000 rounds. If stages would then run over ten million times, or the clock could overflow, it's the longest run that avoids that, and a chain with a far offset may get no rounds |
 | `--seed N` | Draw other costs. The same seed always gives the same output |
 | `--trace guarded`, `--trace immediate` | In place of the report, list that run's events as `TIME PROCESSOR ACTION CHAIN STAGE ROUND`. The actions are `arrive`, `release`, `bunch`, `run` and `finish`, and a line can also be `TIME PROCESSOR idle` |
 

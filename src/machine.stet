@@ -128,15 +128,20 @@ inline fn report<E>(edit history: ProofOnly<History>, event: Event, observe: fn(
 }
 
 // Long enough for every chain to start `default_rounds` rounds. Where the periods are far apart,
-// that could take days, so it's halved until the run is quick.
+// that could take days, so then it's the longest run that's quick and fits the clock.
 pub fn default_duration(plan: Plan) -> Time {
-  var duration = 1
+  var duration = 1, longest = 1
   for task in plan.tasks {
-    duration = max(duration, task.offset + default_rounds * task.period)
+    longest = max(longest, task.offset + default_rounds * task.period)
   }
 
-  while duration > 1 and not (fits_clock(plan, duration) and is_quick(plan, duration)) {
-    duration /= 2
+  while duration < longest {
+    middle = longest - (longest - duration) / 2
+    if fits_clock(plan, middle) and is_quick(plan, middle) {
+      duration = middle
+    } else {
+      longest = middle - 1
+    }
   }
 
   duration

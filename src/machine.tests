@@ -135,12 +135,14 @@ fn default_for(chains: Str) -> Int { default_duration(Plan(parse("processor p\n{
 test "by default, each chain gets 1,000 rounds, unless that's too slow or overflows the clock" {
   stage = "\nstage s on p cost 1\n"
   expect default_for("chain a period 7 offset 5{stage}chain b period 2{stage}") == 7005
-  expect default_for("chain a period 1{stage}chain b period 16000{stage}") == 8_000_000
+  expect default_for("chain a period 1{stage}chain b period 16000{stage}") == 10_000_000 - 625
   expect default_for("chain a period {max_ticks / 100}\nstage s on p cost {max_ticks}")
     == 10 * max_ticks
+
+  // The clock needs room for 839 rounds of a, 8,384 of b, and a last guard.
   expect default_for(
     "chain a period {max_ticks}{stage}chain b period {max_ticks / 10}\nstage s on p cost {max_ticks}"
-  ) == 500 * max_ticks
+  ) == off - 1 - (839 + 8384 * max_ticks + max_ticks)
 }
 
 test "a default run that's cut short still reaches a late offset" {
