@@ -66,3 +66,8 @@ test "input that has no chain, or isn't text" {
   expect complaint("stage s on p cost 1") == "1: a stage needs a chain above it"
   expect complaint([0xff]) == "1: the line isn't UTF-8"
 }
+
+test "a carriage return doesn't hide the next stage in a comment" {
+  expect after_a_chain("# the hoist\rstage t on p cost 8\r")
+    == "4: the comment has a line break that isn't LF or CR LF"
+}
