@@ -71,3 +71,20 @@ test "a carriage return doesn't hide the next stage in a comment" {
   expect after_a_chain("# the hoist\rstage t on p cost 8\r")
     == "4: the comment has a line break that isn't LF or CR LF"
 }
+
+test "whatever ends a line, the next one is read or else the input is refused" {
+  ending = each("\n", "\r\n", "\r\r\n", "\r", "\u{b}", "\u{c}", "\u{85}", "\u{2028}", "\u{2029}")
+  comment = each("", "#", " # a note ")
+  lines = ["processor p", "chain c period 9", "stage s on p cost 1", "", "stage t on p cost 8"]
+  odd = each(0..lines.size)
+  var text = ""
+  for at, line in lines {
+    text.add(if at == odd { "{line}{comment}{ending}" } else { "{line}\n" })
+  }
+
+  if complaint(text) == "accepted" {
+    expect parse(text) == parse(lines.join("\n"))
+  } else {
+    expect not ending.ends_with("\n")
+  }
+}
