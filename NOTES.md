@@ -15,6 +15,7 @@
 6. The comparison is fair: each round of each stage costs the same with guards as without.
 
 ## Other rules
+- Lines end in LF or CR LF. A comment with another kind of line break inside it, such as a bare CR, is refused, since it could hide a stage.
 - Shares are whole ticks. Of two equal shares on a processor, the stage that was declared first is more urgent.
 - Scheduling is preemptive, and switching takes no time. A stage runs its rounds in order, and a late round is never dropped.
 - A cost is at least one tick, and a run never goes outside a declared range.

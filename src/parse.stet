@@ -9,6 +9,9 @@ import ./workload { Chain, Cost, Span, Stage, Ticks, Workload, max_ticks }
 
 const byte_order_mark = "\u{feff}"
 
+// An editor may show what follows one of these on a new line, where it doesn't look like a comment.
+const other_line_breaks: List<Text> = ["\r", "\u{b}", "\u{c}", "\u{85}", "\u{2028}", "\u{2029}"]
+
 pub data Invalid { line_number: Int, message: Text }
 
 type Reader {
@@ -29,7 +32,12 @@ pub fn parse(input: [u8]) -> Workload {
 
 fn Reader.read_line(edit self, line: [u8]) {
   @line_number += 1
-  text = line.cut('#').0.utf8() else fail @invalid("the line isn't UTF-8")
+  (declaration, comment) = line.trim_end().cut('#')
+  if comment is some(note) and other_line_breaks.any(mark => note.contains(mark)) {
+    fail @invalid("the comment has a line break that isn't LF or CR LF")
+  }
+
+  text = declaration.utf8() else fail @invalid("the line isn't UTF-8")
   words = text.words().list()
   if words.any(word => word.chars.any(c => c.is_unsafe_to_print())) {
     fail @invalid("the line has a control character")
