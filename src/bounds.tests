@@ -189,3 +189,14 @@ fn check_worst_cases(seed: Int) {
     })
   }
 }
+
+test "a quick stage below a long one gets its true bound, on a lightly loaded processor" {
+  text = """
+    processor p
+    chain survey period 1000000 deadline 300000
+      stage s on p cost 300000
+    chain logger period 10 deadline 310000
+      stage s on p cost 1
+    """
+  expect bounds_of(text, each(Policy.all)) == "300000 300001"
+}
