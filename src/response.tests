@@ -73,3 +73,34 @@ test "the bound is the worst case, and is no less if the search is cut short" (s
   expect bound(stage, stages) == played
   for steps in 0..12 { expect bound(stage, stages, steps) >= played }
 }
+
+// The textbook search, which visits every round of the busy window, however many there are.
+fn plain_response(stage: Demand, higher: [Demand]) -> Int {
+  var worst = 0, rounds = 1, window = 1
+  loop {
+    needed = rounds * stage.cost + higher.sum(other => released_by(other, window - 1))
+    if needed > window {
+      window = needed
+      continue
+    }
+
+    worst = max(worst, window + stage.jitter - (rounds - 1) * stage.period)
+    if window + stage.jitter <= rounds * stage.period { return worst }
+    rounds += 1
+  }
+}
+
+test "up to 95% load, the bound is exact however far apart the periods are" (seed: Int) {
+  var rng = random.new(seed), stages = List<Demand>(), free = 95
+  for _ in 0..rng.between(2, 5) {
+    period = rng.between(10, 100) * Int(10).pow(rng.below(5))
+    percent = rng.between(0, free)
+    cost = period * percent / 100
+    if cost == 0 { continue }
+    free -= percent
+    stages.push(Demand(period, cost, jitter: rng.below(2) * rng.below(3 * period)))
+  }
+
+  stage = stages.pop() else return
+  expect bound(stage, stages) == plain_response(stage, stages)
+}
