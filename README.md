@@ -96,7 +96,7 @@ The proofs start from the workload as it was read, and stop at the events and th
 
 **Only tested**
 - A guarded stage has a finite bound unless it or an earlier stage is overloaded.
-- The bounds aren't needlessly loose. They're compared with examples from the literature, with one processor's worst cases, and with the true worst cases of whole chains, which a search finds by playing every choice of costs. That search shows that the crane's `trolley` can really take 68 ticks without guards.
+- The bounds aren't needlessly loose. They're compared with examples from the literature, with one processor's worst cases (exactly, at loads up to 95%, with periods from 10 to a million), and with the true worst cases of whole chains, which a search finds by playing every choice of costs. That search shows that the crane's `trolley` can really take 68 ticks without guards.
 - Each round costs the same with guards as without.
 - Runs end, even with a backlog of millions of rounds, and a run that could overflow the clock is refused.
 - Reading the input, measuring the delays and counts, and laying out the report and the trace. On generated workloads, the events and the counts are compared with a plain model that goes tick by tick.

@@ -115,12 +115,68 @@ pub fn response_time(
     }
 
     if later_rounds_bound(stage, round, surplus, spare) <= worst { break }
-    window += stage.cost
+
+    next = next_round_to_search(stage, higher, round, window, worst - stage.jitter, edit steps_left)
+    window += (next - round + 1) * stage.cost
+    round = next
   }
 
   bound = max(i128(worst), later_rounds_bound(stage, round, surplus, spare))
   proof later_rounds_fit(stage, higher, spare, round, bound - stage.jitter)
   bound
+}
+
+// Thousands of a quick stage's rounds can pile up behind one long preemption, and then finish in a
+// row. Of the rounds from `first` on that are waiting at the end of `window`, this skips those that
+// it can show to fit by `delay`.
+fn next_round_to_search(
+  stage: Demand,
+  higher: [Demand],
+  first: Int,
+  window: Int,
+  delay: Int,
+  edit steps_left: Int,
+) -> Int {
+  proved require first >= 0 and window >= 1
+  claim result >= first and every round in first..result { fits_by(stage, higher, round, delay) }
+
+  // The busy window may close after any later round, and the search has to see that.
+  last_waiting = (window + stage.jitter - 1) / stage.period
+  if last_waiting <= first { return first }
+
+  // A look that ends just after another long preemption finds no room, but a shorter one may.
+  var reach = min(first * stage.period + delay, max_window) - window
+  while reach >= stage.period and steps_left > 0 {
+    invariant window + reach <= first * stage.period + delay or reach < 0
+
+    steps_left -= 1
+    end = window + reach
+    done = (end - interference(higher, end)) / stage.cost
+    prove every round in 0..done { has_room(stage, higher, round, end) }
+    if done > first {
+      return min(min(done, last_waiting), last_of_cycle(stage, higher, first))
+    }
+
+    reach /= 2
+  }
+
+  first
+}
+
+// The first round, from `first` on, after which all the periods line up. A search can stop there,
+// so it mustn't be skipped.
+fn last_of_cycle(stage: Demand, higher: [Demand], first: Int) -> Int {
+  claim if first >= 0 { result >= first }
+
+  var span: Int = stage.period
+  for other in higher {
+    invariant span >= stage.period
+
+    span = (span / span.gcd(other.period)).checked_mul(other.period) else return Int.max_value()
+  }
+
+  cycle = span / stage.period
+  first + (cycle - 1 - first % cycle)
 }
 
 fn interference(stages: [Demand], window: Int) -> Int {

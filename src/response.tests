@@ -29,6 +29,11 @@ test "the bound is exact on a full processor whose busy window never closes" {
   expect bound(Demand(6, 3), [Demand(4, 2, jitter: 1)]) == 8
 }
 
+test "skipping a backlog doesn't miss the round at which a full processor's search can stop" {
+  expect bound(Demand(10, 5), [Demand(1_000_000, 500_000, jitter: 1000)]) == 501_005
+  expect bound(Demand(14, 7), [Demand(1_000_000, 500_000, jitter: 1000)]) == 501_013
+}
+
 test "the largest jitter and the least spare time don't overflow" {
   hog = Demand(max_ticks, max_ticks - 1, jitter: max_window)
   found = bound(Demand(max_ticks, 1, jitter: max_window), [hog])
