@@ -86,16 +86,16 @@ It simulates about ten million runs of a stage each second, in memory that doesn
 src/rules.stet says what a run may do, in terms of its events. The machine and its kernels are proved to follow those rules, and src/timing.stet proves that any run which follows them keeps within the bounds.
 
 **Proved** of the plan and the report:
+- With guards, a stage gets a finite bound unless it's overloaded, or an earlier stage of its chain is. That means that it and the more urgent stages need more than all of its processor, at their periods and worst costs.
 - A chain's shares add up to its deadline, and each is less than a tick from its exact proportion.
 - On each processor, a smaller share has the higher priority, and a tie goes to the stage that was declared first.
 - A `safe` cell is `yes` exactly when the bound beside it is within the deadline that it's compared with. That it's given its own chain's bound and deadline is only tested.
 
-The proofs start from the workload as it was read, and stop at the events and the calculated bounds. They're about runs that reach their end, so they don't rule out a panic, a refusal or a run that never ends. Nor do they say that a bound is finite or tight.
+The proofs start from the workload as it was read, and stop at the events and the calculated bounds. They're about runs that reach their end, so they don't rule out a panic, a refusal or a run that never ends. Nor do they say that a bound is tight, or that one without guards is finite.
 
 **Checked as it runs:** no measured delay is over its bound, and no arithmetic overflows. If either happened, the program would stop with a panic in place of a report.
 
 **Only tested**
-- A guarded stage has a finite bound unless it or an earlier stage is overloaded.
 - The bounds aren't needlessly loose. They're compared with examples from the literature, with one processor's worst cases (exactly, at loads up to 95%, with periods from 10 to a million), and with the true worst cases of whole chains, which a search finds by playing every choice of costs. That search shows that the crane's `trolley` can really take 68 ticks without guards.
 - Each round costs the same with guards as without.
 - Runs end, even with a backlog of millions of rounds, and a run that could overflow the clock is refused.

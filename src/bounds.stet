@@ -81,9 +81,38 @@ pub spec fn earliest_release(plan: Plan, index: Int) -> Int {
   earliest_release(plan, index - 1) + plan.tasks[index - 1].cost.best
 }
 
+// Over some span of whole periods, these stages need more than all of it.
+spec fn is_overload(stages: [Demand]) -> Bool {
+  any span: Multiple { overfill(stages, span.value) }
+}
+
+spec fn overfill(stages: [Demand], span: Int) -> Bool {
+  is_common_multiple(stages, span) and steady_work(stages, span) > span
+}
+
+// A task lacks a bound only if the one before it does, or if it and the more urgent ones on its
+// processor are an overload.
+spec fn Demands.excuse_one(self, plan: Plan, bounds: [i128?], index: Int) -> Bool {
+  require @describe(plan), 0 <= index < bounds.size, index < plan.tasks.size
+
+  task = plan.tasks[index]
+  bounds[index] is not none
+    or latest_release(plan, bounds, index) is none
+    or any count in 1..task.priority + 2 { is_overload(@ranked[task.processor][..count]) }
+}
+
+spec fn are_finite_unless_overloaded(plan: Plan, bounds: [i128?]) -> Bool {
+  any demands: Demands {
+    demands.describe(plan)
+      and bounds.size == plan.tasks.size
+      and every index in 0..bounds.size { demands.excuse_one(plan, bounds, index) }
+  }
+}
+
 // Returns a bound for each of the plan's tasks, or none where no finite bound was found.
 pub fn finish_bounds(plan: Plan, policy: Policy) -> List<i128?> {
   claim result.size == plan.tasks.size and are_sound(plan, policy, result)
+  claim if policy == :guarded { are_finite_unless_overloaded(plan, result) }
 
   match policy {
     :guarded => guarded_bounds(plan)
@@ -107,6 +136,7 @@ fn periodic_demands(plan: Plan) -> List<List<Demand>> {
 // stage that doesn't fit.
 fn spare_fractions(demands: [Demand]) -> List<Fraction> {
   claim are_spares(demands, result)
+  claim result.size == demands.size or is_overload(demands[..result.size + 1])
 
   var load = Load(), spares = List<Fraction>()
   for at, demand in demands {
@@ -117,6 +147,7 @@ fn spare_fractions(demands: [Demand]) -> List<Fraction> {
     spare = load.spare()
     load.add(demand.cost, demand.period)
     proof load_grows(demands[..at], demand, earlier, load)
+    proof overload_is_real(demands[..at + 1], Multiple { value: load.capacity.value() })
     if load.is_overload() { break }
     spares.push(spare else panic("a stage fitted, so there was room for it"))
   }
@@ -128,7 +159,7 @@ fn spare_fractions(demands: [Demand]) -> List<Fraction> {
 // So each stage is bounded by itself. The time that a round is held needn't be added: if the round
 // before was released by its latest time, then this one's guard passes by its own latest time.
 fn guarded_bounds(plan: Plan) -> List<i128?> {
-  claim are_sound(plan, :guarded, result)
+  claim are_sound(plan, :guarded, result) and are_finite_unless_overloaded(plan, result)
 
   demands = periodic_demands(plan)
   spec supposed = Demands { ranked: demands }
@@ -137,6 +168,7 @@ fn guarded_bounds(plan: Plan) -> List<i128?> {
   for index, task in plan.tasks {
     invariant bounds.size == index and (index == 0 or latest == bounds[index - 1])
     invariant every done in 0..index { supposed.justify_one(plan, :guarded, bounds, done) }
+    invariant every done in 0..index { supposed.excuse_one(plan, bounds, done) }
 
     if task.is_first() { latest = 0 }
     if latest is some(release) and spares[task.processor].get(task.priority) is some(spare) {

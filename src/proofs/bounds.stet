@@ -36,6 +36,10 @@ proof fn load_grows(higher: [Demand], stage: Demand, earlier: Load, load: Load) 
   }
 }
 
+proof fn overload_is_real(stages: [Demand], span: Multiple) {
+  claim if overfill(stages, span.value) { is_overload(stages) }
+}
+
 proof fn jitter_leaves_the_same(earlier: [Demand], demands: [Demand], priority: Int, spare: Int) {
   require earlier.size == demands.size, 0 <= priority < demands.size
   require every at, demand in demands {
