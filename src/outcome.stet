@@ -22,7 +22,11 @@ pub fn measure(workload: Workload, plan: Plan, run: Run) -> List<Outcome> {
   claim if succeeds { has_bounds(result, finish_bounds(plan, run.policy)) }
 
   // No delay is reported beside a bound that it breaks.
-  claim if succeeds { result.all(outcome => outcome.is_within_bound()) }
+  claim if succeeds {
+    every outcome in result {
+      if outcome.bound is some(bound) { outcome.worst_delay <= bound }
+    }
+  }
 
   bounds = finish_bounds(plan, run.policy)
   observed = observe(workload, plan, run)
