@@ -119,3 +119,21 @@ test "input that can't be used is refused" with scenarios {
       == refusal("the run could overflow the 64-bit clock, so shorten --for")
   })
 }
+
+test "a trace is the run that's reported, for the same seed and length" with scenarios {
+  input = "processor p\nchain c period 1000\nstage s on p cost 1..1000"
+  options = "--for 6000000 --seed {each(1, 2)}"
+  with_tool(() => {
+    trace = run_command("{options} --trace guarded", input: input).stdout
+    delays = trace.lines().filter_map(line => {
+      [time, _, "finish", _, _, round] = line.words().list() else return none
+      try time.to_int() - 1000 * (try round.to_int() - 1)
+    })
+
+    expect delays.size == 6000
+    tenths = (delays.sum() + 300) / 600
+    report = run_command(options, input: input).stdout
+    row = report.lines().last()?.words().list() else panic("the report has lines")
+    expect row[3] == "6000" and row[7] == "{tenths / 10}.{tenths % 10}"
+  })
+}
