@@ -66,14 +66,14 @@ A chain starts a round at `offset`, and once every `period` after that. The dead
 | late | Rounds that missed the deadline |
 | safe | Whether the bound is within the deadline |
 
-It exits with 0 once it has run, even if a chain is late, and with 2 if it can't use the input or the options.
+It exits with 0 once it has run, even if a chain is late, with 2 if it can't use the input or the options or can't write its output, and with 141 if a pipe is closed early.
 
 ## How it works
 A stage's guard is one timestamp, set a period ahead at each release. The next round waits until then, or until its processor goes idle. The bounds come from busy-window analysis, after Sun and Liu, "Synchronization Protocols in Distributed Real-Time Systems" (1996).
 
 In src/, `plan` sets the priorities, `gate` is a guard, `kernel` schedules one processor, `machine` is the simulated hardware, and `bounds` and `response` do the analysis. `rules`, `timing` and proofs/ hold only proofs, and add nothing to the program.
 
-It simulates about ten million runs of a stage each second, in memory that doesn't grow with the run or with a backlog. The analysis is quadratic in the stages on one processor, and takes about four seconds for 10,000.
+It simulates about ten million runs of a stage each second, in memory that doesn't grow with the run or with a backlog. The analysis is quadratic in the stages on one processor, and usually takes under ten seconds for 10,000. It's far slower if most of them find the processor very nearly full: 2,000 stages below one that needs 99.99% of it take half a minute.
 
 ## What's proved, checked and tested
 **Proved** of every run, with guards and without, for any workload and any costs in the declared ranges:
@@ -99,4 +99,4 @@ The proofs start from the workload as it was read, and stop at the events and th
 - The bounds aren't needlessly loose. They're compared with examples from the literature, with one processor's worst cases (exactly, at loads up to 95%, with periods from 10 to a million), and with the true worst cases of whole chains, which a search finds by playing every choice of costs. That search shows that the crane's `trolley` can really take 68 ticks without guards.
 - Each round costs the same with guards as without.
 - Runs end, even with a backlog of millions of rounds, and a run that could overflow the clock is refused.
-- Reading the input, measuring the delays and counts, and laying out the report and the trace. On generated workloads, the events and the counts are compared with a plain model that goes tick by tick.
+- Reading the input, choosing the default length of a run, passing each event on to be measured or printed, measuring the delays and counts, and laying out the report and the trace. On generated workloads, the events and the counts are compared with a plain model that goes tick by tick.
