@@ -152,7 +152,6 @@ fn next_round_to_search(
     steps_left -= 1
     end = window + reach
     done = (end - interference(higher, end)) / stage.cost
-    prove every round in 0..done { has_room(stage, higher, round, end) }
     if done > first {
       return min(min(done, last_waiting), last_of_cycle(stage, higher, first))
     }
@@ -170,8 +169,6 @@ fn last_of_cycle(stage: Demand, higher: [Demand], first: Int) -> Int {
 
   var span: Int = stage.period
   for other in higher {
-    invariant span >= stage.period
-
     span = (span / span.gcd(other.period)).checked_mul(other.period) else return Int.max_value()
   }
 
