@@ -3,25 +3,28 @@
 part proofs/response
 
 import ./load { Fraction, whole }
-import ./workload { Span }
+import ./workload { Span, Ticks }
 
 // Keeping windows and jitter within this keeps their sums within an Int.
 pub const max_window = 1 << 61
 pub type Jitter = Int where 0 <= it <= max_window
 
 // A stage that needs up to `cost` ticks each period, and may be released up to `jitter` ticks late.
+// Less urgent work can keep it waiting for `blocking` ticks, once in each busy spell.
 pub type Demand {
   pub readonly period: Span,
   pub readonly cost: Span,
   pub readonly jitter: Jitter,
+  pub readonly blocking: Ticks,
   surplus: i128,  // the most by which its work, in any window, can exceed its average rate
 }
   claim @surplus * @period >= (@period + @jitter) * @cost
 
-pub fn Demand.new(period: Span, cost: Span, jitter: Jitter = 0) -> Demand {
+pub fn Demand.new(period: Span, cost: Span, jitter: Jitter = 0, blocking: Ticks = 0) -> Demand {
   claim result.period == period and result.cost == cost and result.jitter == jitter
+  claim result.blocking == blocking
 
-  Demand { period, cost, jitter, surplus: cost + divide_up(i128(jitter) * cost, period) }
+  Demand { period, cost, jitter, blocking, surplus: cost + divide_up(i128(jitter) * cost, period) }
 }
 
 // The most work that these stages can release in a window of this length.
@@ -34,9 +37,10 @@ pub spec fn steady_work(stages: [Demand], window: Int) -> Int {
   stages.sum(stage => window.ceil_div(stage.period) * stage.cost)
 }
 
-// The window has room for this round of a busy spell, those before it, and all that preempts them.
+// The window has room for the blocking, this round of a busy spell, those before it, and all that
+// preempts them.
 pub spec fn has_room(stage: Demand, higher: [Demand], round: Int, window: Int) -> Bool {
-  (round + 1) * stage.cost + most_work(higher, window) <= window
+  stage.blocking + (round + 1) * stage.cost + most_work(higher, window) <= window
 }
 
 pub spec fn fits_by(stage: Demand, higher: [Demand], round: Int, delay: Int) -> Bool {
@@ -93,7 +97,7 @@ pub fn response_time(
     steps_left -= 1
 
     // The window grows until it has room for this round, those before it, and what preempts them.
-    needed = (round + 1) * stage.cost + interference(higher, window)
+    needed = stage.blocking + (round + 1) * stage.cost + interference(higher, window)
     if needed > window {
       window = needed
       continue
@@ -107,8 +111,8 @@ pub fn response_time(
       return worst
     }
 
-    // With jitter, a full processor's window never closes. But once all the periods line up again,
-    // no round is slower than its counterpart so far.
+    // With jitter or blocking, a full processor's window never closes. But once all the periods
+    // line up again, no round is slower than its counterpart so far.
     if higher.all(other => round * stage.period % other.period == 0) {
       proof periods_line_up(stage, higher, spare, round, worst - stage.jitter)
       return worst
@@ -151,7 +155,7 @@ fn next_round_to_search(
 
     steps_left -= 1
     end = window + reach
-    done = (end - interference(higher, end)) / stage.cost
+    done = (end - stage.blocking - interference(higher, end)) / stage.cost
     if done > first {
       return min(min(done, last_waiting), last_of_cycle(stage, higher, first))
     }
@@ -199,9 +203,9 @@ fn interference(stages: [Demand], window: Int) -> Int {
 // period to the window, and is released a period later, so this bounds those too.
 fn later_rounds_bound(stage: Demand, round: Int, surplus: i128, spare: Fraction) -> i128 {
   claim (result - stage.jitter + round * stage.period) * spare
-    >= ((round + 1) * stage.cost + surplus) * whole
+    >= (stage.blocking + (round + 1) * stage.cost + surplus) * whole
 
-  work = i128(round + 1) * stage.cost + surplus
+  work = i128(round + 1) * stage.cost + stage.blocking + surplus
   divide_up(work * whole, spare) + stage.jitter - i128(round) * stage.period
 }
 

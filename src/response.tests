@@ -40,11 +40,22 @@ test "the largest jitter and the least spare time don't overflow" {
   expect found >= i128(max_window / max_ticks) * (max_ticks - 1) * max_ticks
 }
 
+test "blocking counts once in a busy spell, and lets more urgent rounds in" {
+  expect bound(Demand(100, 62, blocking: 1), [Demand(70, 26)]) == 119
+  expect bound(Demand(20, 3, blocking: 2), [Demand(6, 2)]) == 9
+}
+
+test "blocking keeps a full processor's busy window open, and the bound is still exact" {
+  expect bound(Demand(4, 4, blocking: max_ticks), []) == max_ticks + 4
+  expect bound(Demand(6, 3, blocking: 1), [Demand(4, 2)]) == 9
+}
+
 // Plays the worst case tick by tick: every stage's first round comes at time 0, as late as it can,
-// and its others come as early as they can. All the periods divide 120, so 2,000 ticks are plenty.
+// and its others come as early as they can. Less urgent work has the processor at first. All the
+// periods divide 120, so 2,000 ticks are plenty.
 fn played_response(stage: Demand, higher: [Demand]) -> Int {
   var served = 0, own = 0, worst = 0
-  for now in 0..2000 {
+  for now in stage.blocking..2000 {
     if served < higher.sum(other => released_by(other, now)) {
       served += 1
     } else if own < released_by(stage, now) {
@@ -61,6 +72,11 @@ fn released_by(stage: Demand, now: Int) -> Int {
   ((now + stage.jitter) / stage.period + 1) * stage.cost
 }
 
+// The same stage, with blocking and without.
+fn kinds_of(stage: Demand, blocking: Ticks) -> List<Demand> {
+  [stage, Demand(stage.period, stage.cost, stage.jitter, blocking)]
+}
+
 test "the bound is the worst case, and is no less if the search is cut short" (seed: Int) {
   periods = [3, 4, 5, 6, 8, 10, 12, 15, 20, 24, 30, 40]
   var rng = random.new(seed), stages = List<Demand>(), free = 120
@@ -74,16 +90,19 @@ test "the bound is the worst case, and is no less if the search is cut short" (s
   }
 
   stage = stages.pop() else panic("the first stage always fits")
-  played = played_response(stage, stages)
-  expect bound(stage, stages) == played
-  for steps in 0..12 { expect bound(stage, stages, steps) >= played }
+  for kind in kinds_of(stage, blocking: rng.between(1, 20)) {
+    played = played_response(kind, stages)
+    expect bound(kind, stages) == played
+    for steps in 0..12 { expect bound(kind, stages, steps) >= played }
+  }
 }
 
 // The textbook search, which visits every round of the busy window, however many there are.
 fn plain_response(stage: Demand, higher: [Demand]) -> Int {
   var worst = 0, rounds = 1, window = 1
   loop {
-    needed = rounds * stage.cost + higher.sum(other => released_by(other, window - 1))
+    needed =
+      stage.blocking + rounds * stage.cost + higher.sum(other => released_by(other, window - 1))
     if needed > window {
       window = needed
       continue
@@ -107,5 +126,7 @@ test "up to 95% load, the bound is exact however far apart the periods are" (see
   }
 
   stage = stages.pop() else return
-  expect bound(stage, stages) == plain_response(stage, stages)
+  for kind in kinds_of(stage, blocking: rng.between(1, 100) * Int(10).pow(rng.below(4))) {
+    expect bound(kind, stages) == plain_response(kind, stages)
+  }
 }
