@@ -1,5 +1,6 @@
 // The longest that one stage can take to respond, among the more urgent stages on its processor.
-// This is busy-window analysis (Lehoczky, 1990), with release jitter (Tindell, 1994).
+// This is busy-window analysis (Lehoczky, 1990), with release jitter (Tindell, 1994), and with
+// messages that can't be preempted (Davis and others, 2007).
 part proofs/response
 
 import ./load { Fraction, whole }
@@ -16,15 +17,29 @@ pub type Demand {
   pub readonly cost: Span,
   pub readonly jitter: Jitter,
   pub readonly blocking: Ticks,
+  pub readonly is_message: Bool,
   surplus: i128,  // the most by which its work, in any window, can exceed its average rate
 }
   claim @surplus * @period >= (@period + @jitter) * @cost
 
-pub fn Demand.new(period: Span, cost: Span, jitter: Jitter = 0, blocking: Ticks = 0) -> Demand {
+pub fn Demand.new(
+  period: Span,
+  cost: Span,
+  jitter: Jitter = 0,
+  blocking: Ticks = 0,
+  is_message: Bool = false,
+) -> Demand {
   claim result.period == period and result.cost == cost and result.jitter == jitter
-  claim result.blocking == blocking
+  claim result.blocking == blocking and result.is_message == is_message
 
-  Demand { period, cost, jitter, blocking, surplus: cost + divide_up(i128(jitter) * cost, period) }
+  surplus = cost + divide_up(i128(jitter) * cost, period)
+  Demand { period, cost, jitter, blocking, is_message, surplus }
+}
+
+// How long a round goes on after the window that it needs. A message needs room only for its first
+// tick, since nothing can delay the rest.
+pub fn Demand.tail(self) -> Ticks {
+  if @is_message { @cost - 1 } else { 0 }
 }
 
 // The most work that these stages can release in a window of this length.
@@ -37,14 +52,16 @@ pub spec fn steady_work(stages: [Demand], window: Int) -> Int {
   stages.sum(stage => window.ceil_div(stage.period) * stage.cost)
 }
 
-// The window has room for the blocking, this round of a busy spell, those before it, and all that
-// preempts them.
+// The window has room for the blocking, this round of a busy spell apart from its tail, the rounds
+// before it, and all that goes ahead of them.
 pub spec fn has_room(stage: Demand, higher: [Demand], round: Int, window: Int) -> Bool {
-  stage.blocking + (round + 1) * stage.cost + most_work(higher, window) <= window
+  stage.blocking + (round + 1) * stage.cost - stage.tail() + most_work(higher, window) <= window
 }
 
 pub spec fn fits_by(stage: Demand, higher: [Demand], round: Int, delay: Int) -> Bool {
-  any window in 1..round * stage.period + delay + 1 { has_room(stage, higher, round, window) }
+  any window in 1..round * stage.period + delay - stage.tail() + 1 {
+    has_room(stage, higher, round, window)
+  }
 }
 
 // However long a busy spell lasts, each of its rounds fits by `delay` after its period begins.
@@ -86,7 +103,7 @@ pub fn response_time(
   proved require leaves(stage, higher, spare)
   claim responds_within(stage, higher, result - stage.jitter)
 
-  var worst = 0, round = 0, window: Int = stage.cost
+  var worst = 0, round = 0, window: Int = stage.cost - stage.tail()
   var surplus: i128 = 0
   for other in higher { surplus += other.surplus }
 
@@ -96,18 +113,22 @@ pub fn response_time(
 
     steps_left -= 1
 
-    // The window grows until it has room for this round, those before it, and what preempts them.
-    needed = stage.blocking + (round + 1) * stage.cost + interference(higher, window)
+    // The window grows until it has room for this round.
+    needed = stage.blocking + (round + 1) * stage.cost - stage.tail() + interference(higher, window)
     if needed > window {
       window = needed
       continue
     }
 
-    worst = max(worst, window + stage.jitter - round * stage.period)
+    worst = max(worst, window + stage.tail() + stage.jitter - round * stage.period)
     round += 1
     prove first_rounds_fit(stage, higher, round, worst - stage.jitter)
-    if window + stage.jitter <= round * stage.period {
-      proof window_closes(stage, higher, round, window, worst - stage.jitter)
+
+    // What's released during a message's tail keeps the bus busy, and can delay its next round. So
+    // its busy spell is known to be over only once a round could have begun before it was due.
+    covered = if stage.is_message { round - 1 } else { round }
+    if window + stage.jitter <= covered * stage.period {
+      proof window_closes(stage, higher, covered, window, worst - stage.jitter)
       return worst
     }
 
@@ -149,13 +170,13 @@ fn next_round_to_search(
   if last_waiting <= first { return first }
 
   // A look that ends just after another long preemption finds no room, but a shorter one may.
-  var reach = min(first * stage.period + delay, max_window) - window
+  var reach = min(first * stage.period + delay - stage.tail(), max_window) - window
   while reach >= stage.period and steps_left > 0 {
-    invariant window + reach <= first * stage.period + delay or reach < 0
+    invariant window + reach <= first * stage.period + delay - stage.tail() or reach < 0
 
     steps_left -= 1
     end = window + reach
-    done = (end - stage.blocking - interference(higher, end)) / stage.cost
+    done = (end + stage.tail() - stage.blocking - interference(higher, end)) / stage.cost
     if done > first {
       return min(min(done, last_waiting), last_of_cycle(stage, higher, first))
     }
@@ -202,11 +223,11 @@ fn interference(stages: [Demand], window: Int) -> Int {
 // that the stage then gets just the spare part of the processor. Each further round adds at most a
 // period to the window, and is released a period later, so this bounds those too.
 fn later_rounds_bound(stage: Demand, round: Int, surplus: i128, spare: Fraction) -> i128 {
-  claim (result - stage.jitter + round * stage.period) * spare
-    >= (stage.blocking + (round + 1) * stage.cost + surplus) * whole
+  claim (result - stage.tail() - stage.jitter + round * stage.period) * spare
+    >= (stage.blocking + (round + 1) * stage.cost - stage.tail() + surplus) * whole
 
-  work = i128(round + 1) * stage.cost + stage.blocking + surplus
-  divide_up(work * whole, spare) + stage.jitter - i128(round) * stage.period
+  work = i128(round + 1) * stage.cost - stage.tail() + stage.blocking + surplus
+  divide_up(work * whole, spare) + stage.tail() + stage.jitter - i128(round) * stage.period
 }
 
 fn divide_up(dividend: i128, divisor: Int) -> i128 {

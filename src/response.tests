@@ -50,13 +50,26 @@ test "blocking keeps a full processor's busy window open, and the bound is still
   expect bound(Demand(6, 3, blocking: 1), [Demand(4, 2)]) == 9
 }
 
+test "a message doesn't wait for what's released once it has begun" {
+  expect bound(Demand(40, 10), [Demand(5, 2)]) == 18
+  expect bound(Demand(40, 10, is_message: true), [Demand(5, 2)]) == 12
+
+  // It does wait for what's released at the moment when it would have begun.
+  expect bound(Demand(40, 10, blocking: 3, is_message: true), [Demand(5, 2)]) == 17
+}
+
+test "Davis's example, in which a message's first round makes its second one slower" {
+  expect bound(Demand(14, 4, is_message: true), [Demand(10, 4), Demand(14, 4)]) == 14
+}
+
 // Plays the worst case tick by tick: every stage's first round comes at time 0, as late as it can,
 // and its others come as early as they can. Less urgent work has the processor at first. All the
 // periods divide 120, so 2,000 ticks are plenty.
 fn played_response(stage: Demand, higher: [Demand]) -> Int {
   var served = 0, own = 0, worst = 0
   for now in stage.blocking..2000 {
-    if served < higher.sum(other => released_by(other, now)) {
+    has_begun = stage.is_message and own % stage.cost > 0
+    if not has_begun and served < higher.sum(other => released_by(other, now)) {
       served += 1
     } else if own < released_by(stage, now) {
       round = own / stage.cost
@@ -72,9 +85,11 @@ fn released_by(stage: Demand, now: Int) -> Int {
   ((now + stage.jitter) / stage.period + 1) * stage.cost
 }
 
-// The same stage, with blocking and without.
+// The same stage on a processor and on a bus, with blocking and without.
 fn kinds_of(stage: Demand, blocking: Ticks) -> List<Demand> {
-  [stage, Demand(stage.period, stage.cost, stage.jitter, blocking)]
+  [(0, false), (blocking, false), (0, true), (blocking, true)].map(((ticks, is_message)) => {
+    Demand(stage.period, stage.cost, stage.jitter, ticks, is_message)
+  })
 }
 
 test "the bound is the worst case, and is no less if the search is cut short" (seed: Int) {
@@ -99,7 +114,7 @@ test "the bound is the worst case, and is no less if the search is cut short" (s
 
 // The textbook search, which visits every round of the busy window, however many there are.
 fn plain_response(stage: Demand, higher: [Demand]) -> Int {
-  var worst = 0, rounds = 1, window = 1
+  var worst = 0, rounds = 1, window = 1, begin = 0
   loop {
     needed =
       stage.blocking + rounds * stage.cost + higher.sum(other => released_by(other, window - 1))
@@ -108,7 +123,16 @@ fn plain_response(stage: Demand, higher: [Demand]) -> Int {
       continue
     }
 
-    worst = max(worst, window + stage.jitter - (rounds - 1) * stage.period)
+    // A message begins once all that has been released ahead of it is done.
+    while stage.is_message {
+      ahead =
+        stage.blocking + (rounds - 1) * stage.cost + higher.sum(other => released_by(other, begin))
+      if ahead <= begin { break }
+      begin = ahead
+    }
+
+    finish = if stage.is_message { begin + stage.cost } else { window }
+    worst = max(worst, finish + stage.jitter - (rounds - 1) * stage.period)
     if window + stage.jitter <= rounds * stage.period { return worst }
     rounds += 1
   }
