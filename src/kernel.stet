@@ -4,6 +4,9 @@
 // processors. At each moment that something happens, its host reports any finish and handoffs, then
 // calls `release_next` until nothing more is released, and then runs the stage that `running`
 // names.
+//
+// Locks follow the immediate priority ceiling protocol. To a kernel, a bus is just a lock with a
+// ceiling of 0, which every message holds from start to finish.
 import ./gate { Gate, Policy, Time }
 import ./ready { ReadySet }
 import ./workload { Span }
@@ -20,8 +23,10 @@ data Timer { time: Time, priority: Size }
 // backlog, and no call visits a stage that has nothing to do.
 pub type Kernel {
   pub readonly gates: List<Gate>,
-  pub readonly finished: List<Int>,  // how many rounds each stage has finished
+  pub readonly finished: List<Int>,   // how many rounds each stage has finished
+  pub readonly ceilings: List<Size>,  // of each stage's lock
   ready: ReadySet,
+  holders: List<Size> = [],    // the stages that hold locks, in the order that they took them
   due: List<Size> = [],        // the gates to try at this moment
   held: Heap<Timer> = Heap(),  // the gates to try when their guards pass
   pub readonly idle_at: Time = 0,
@@ -32,6 +37,14 @@ pub type Kernel {
   claim every priority, gate in @gates {
     0 <= @finished[priority] <= gate.released
       and @ready.members[priority] == (@finished[priority] < gate.released)
+  }
+
+  // A lock is only taken by a stage that's above the ceiling of every lock that's held.
+  claim @ceilings.size == @gates.size
+    and every priority, ceiling in @ceilings { ceiling <= priority }
+  claim every holder in @holders { holder < @gates.size and @ready.members[holder] }
+  claim every later in 0..@holders.size {
+    every earlier in 0..later { @holders[later] < @ceilings[@holders[earlier]] }
   }
 
   // No waiting round is forgotten.
@@ -59,11 +72,25 @@ pub spec fn Kernel.has_work(self, priority: Int) -> Bool {
   0 <= priority < @gates.size and @finished[priority] < @gates[priority].released
 }
 
+pub spec fn Kernel.is_holding(self, priority: Int) -> Bool {
+  any holder in @holders { holder == priority }
+}
+
+// The lowest rank runs. A holder's is just ahead of the stage at its lock's ceiling.
+pub spec fn Kernel.rank(self, priority: Int) -> Int {
+  require 0 <= priority < @gates.size
+
+  if @is_holding(priority) { 2 * @ceilings[priority] } else { 2 * priority + 1 }
+}
+
 // `release_next` has returned none since the last finish or handoff.
 pub spec fn Kernel.is_settled(self) -> Bool { @due.size == 0 }
 
-// `periods` has the most urgent stage first.
-pub fn Kernel.new(policy: Policy, periods: [Span]) -> Kernel {
+// Both lists have the most urgent stage first.
+pub fn Kernel.new(policy: Policy, periods: [Span], ceilings: [Size]) -> Kernel {
+  proved require ceilings.size == periods.size
+  proved require every priority, ceiling in ceilings { ceiling <= priority }
+  claim result.ceilings == ceilings and result.holders.size == 0
   claim result.gates.size == periods.size and result.idle_at == 0
   claim result.is_settled() and result.next_timer() is none
   claim every priority, gate in result.gates {
@@ -73,22 +100,45 @@ pub fn Kernel.new(policy: Policy, periods: [Span]) -> Kernel {
   Kernel {
     gates: periods.map(period => Gate(policy, period)),
     finished: List.filled(periods.size, 0),
+    ceilings,
     ready: ReadySet(periods.size),
   }
 }
 
-// The oldest released round of the most urgent stage that has one.
+// The oldest released round of the most urgent stage that has one, unless that stage isn't above
+// the ceiling of a lock that's held.
 pub fn Kernel.running(self) -> Job? {
   claim if result is some(job) {
     @has_work(job.priority)
       and job.round == @finished[job.priority]
-      and every higher in 0..job.priority { not @has_work(higher) }
+      and every other in 0..@gates.size {
+        other == job.priority or not @has_work(other) or @rank(job.priority) < @rank(other)
+      }
   } else {
     every priority in 0..@gates.size { not @has_work(priority) }
   }
 
-  priority = try @ready.first()
+  first = try @ready.first()
+  priority = if @holders.last() is some(holder) and @ceilings[holder] <= first {
+    holder
+  } else {
+    first
+  }
+
   Job { priority, round: @finished[priority] }
+}
+
+// Gives the running job its stage's lock, unless it has it already. Returns whether it took it.
+pub fn Kernel.lock(edit self) -> Bool {
+  job = @running() else panic("only a running job can take a lock")
+  if @holders.last() == job.priority { return false }
+  @holders.push(job.priority)
+  true
+}
+
+// Records that the running job has given up its lock, so that it may no longer be the one to run.
+pub fn Kernel.unlock(edit self) {
+  _ = @holders.pop() else panic("only a lock that's held can be given up")
 }
 
 // When `release_next` has to be called again, if nothing else happens first.
@@ -120,19 +170,19 @@ pub fn Kernel.hand_off(edit self, priority: Size) {
   gate.hand_off()
 }
 
-// Records that the running job has finished. That has to come before this moment's releases.
-pub fn Kernel.finish(edit self, now: Time) {
+// Records that this stage's job has finished. That has to come after it has given up any lock, and
+// before this moment's releases.
+pub fn Kernel.finish(edit self, priority: Size, now: Time) {
+  proved require @has_work(priority) and not @is_holding(priority)
   proved require every gate in @gates { gate.released_at() < now }
   claim @gates == old @gates
-  claim (old self).running() is some(job)
-    and @finished == (old @finished).with_item_at(job.priority, job.round + 1)
+  claim @finished == (old @finished).with_item_at(priority, (old @finished)[priority] + 1)
 
   // The guards are told of an idle moment just when no released work is left.
   claim @idle_at == if @running() is none { now } else { old @idle_at }
 
-  priority = @ready.first() else panic("only a running job can finish")
   @finished[priority] += 1
-  if @finished[priority] == @gates[priority].released { @ready.remove_first() }
+  if @finished[priority] == @gates[priority].released { @ready.remove(priority) }
   if @ready.first() is not none { return }
 
   @idle_at = now

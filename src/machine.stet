@@ -197,7 +197,10 @@ fn Machine.new(plan: Plan, run: Run) -> Machine {
   }
 
   processors = plan.ranked.map(indexes => {
-    Processor { kernel: Kernel(run.policy, indexes.map(index => plan.tasks[index].period)) }
+    periods = indexes.map(index => plan.tasks[index].period)
+    Processor {
+      kernel: Kernel(run.policy, periods, indexes.map(index => plan.tasks[index].priority)),
+    }
   })
 
   history: ProofOnly<History> = proof_only(History.empty(plan, run))
@@ -250,7 +253,7 @@ inline fn Machine.finish<E>(
     gate.released_at() < now and plan.tasks[plan.ranked[index][priority]].priority == priority
   }
 
-  processor.kernel.finish(now)
+  processor.kernel.finish(job.priority, now)
   processor.running = none
   processor.finish_at = off
   edit progress = @progress[task]

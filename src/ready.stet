@@ -48,18 +48,15 @@ pub fn ReadySet.add(edit self, priority: Size) {
   @members = proof_only(@members.with_item_at(priority, true))
 }
 
-pub fn ReadySet.remove_first(edit self) {
-  proved require @first() is not none
-  claim (old self).first() is some(first) and @members == (old @members).with_item_at(first, false)
+pub fn ReadySet.remove(edit self, member: Size) {
+  proved require @members.get(member) == true
+  claim @members == (old @members).with_item_at(member, false)
 
-  var at = @lowest / 64
-  prove has_bit(@words[at], @lowest % 64)
-  proof lowest_bit(@words[at])
-  prove @words[at].trailing_zeros() == @lowest % 64
-  @words[at] &= @words[at] - 1
+  var at = member / 64
+  @words[at] &= ~(u64(1) << (member % 64))
   @count -= 1
-  @members = proof_only(@members.with_item_at(@lowest, false))
-  if @count == 0 { return }
+  @members = proof_only(@members.with_item_at(member, false))
+  if @count == 0 or member != @lowest { return }
 
   while @words[at] == 0 {
     invariant every priority in 0..64 * at { @members.get(priority) != true }
@@ -80,22 +77,21 @@ proof fn lowest_bit(word: u64) {
   require word != 0
   claim has_bit(word, word.trailing_zeros())
   claim every bit in 0..64 { bit >= word.trailing_zeros() or not has_bit(word, bit) }
-  claim every bit in 0..64 {
-    has_bit(word & (word - 1), bit) == (has_bit(word, bit) and bit != word.trailing_zeros())
-  }
 }
 
 test "agrees with a sorted list, across several words" (steps: List<u8?>) {
-  var ready = ReadySet(256), model = List<Int>()
+  var ready = ReadySet(256), model = List<Size>()
   for step in steps {
     if step is some(priority) {
-      if model.has(priority) { continue }
-      ready.add(priority)
-      model.push(priority)
-      model.sort()
+      if model.find(priority) is some(at) {
+        ready.remove(model.remove(at))
+      } else {
+        ready.add(priority)
+        model.push(priority)
+        model.sort()
+      }
     } else if not model.is_empty() {
-      ready.remove_first()
-      model.remove(0)
+      ready.remove(model.remove(0))
     }
 
     expect ready.first() == model.first()
