@@ -2,6 +2,7 @@
 // Liu (1996). A chain's bound is its last stage's.
 part proofs/bounds
 
+import ./blocking { blocking_times }
 import ./gate { Policy }
 import ./load { Fraction, Load, whole }
 import ./plan { Plan }
@@ -127,8 +128,17 @@ fn periodic_demands(plan: Plan) -> List<List<Demand>> {
     every demand in ranked { demand.jitter == 0 }
   }
 
+  blocking = blocking_times(plan)
   plan.ranked.map(indexes => {
-    indexes.map(index => Demand(plan.tasks[index].period, plan.tasks[index].cost.worst))
+    indexes.map(index => {
+      task = plan.tasks[index]
+      Demand(
+        task.period,
+        task.cost.worst,
+        blocking: blocking[task.processor][task.priority],
+        is_message: task.is_message(),
+      )
+    })
   })
 }
 
@@ -315,7 +325,7 @@ fn Estimate.set_jitter(edit self, priority: Size, jitter: Jitter?) {
 
   @is_stale[priority..].fill(true)
   if jitter is some(ticks) {
-    @demands[priority] = Demand(@demands[priority].period, @demands[priority].cost, ticks)
+    @demands[priority] = @demands[priority].with_jitter(ticks)
     prove every lower in 0..@spares.size {
       leaves(@demands[lower], @demands[..lower], @spares[lower])
     } by {

@@ -199,7 +199,7 @@ fn Machine.new(plan: Plan, run: Run) -> Machine {
   processors = plan.ranked.map(indexes => {
     periods = indexes.map(index => plan.tasks[index].period)
     Processor {
-      kernel: Kernel(run.policy, periods, indexes.map(index => plan.tasks[index].priority)),
+      kernel: Kernel(run.policy, periods, indexes.map(index => plan.tasks[index].ceiling)),
     }
   })
 
@@ -253,6 +253,7 @@ inline fn Machine.finish<E>(
     gate.released_at() < now and plan.tasks[plan.ranked[index][priority]].priority == priority
   }
 
+  if plan.tasks[task].is_message() { processor.kernel.unlock() }
   processor.kernel.finish(job.priority, now)
   processor.running = none
   processor.finish_at = off
@@ -397,6 +398,7 @@ inline fn Machine.switch<E>(
     processor.finish_at = now + @progress[task].work_left
     if processor.finish_at == off { panic("a run that could fill the clock is refused") }
     report(edit @history, Event { time: now, action: :run, task, round: job.round }, observe)
+    if plan.tasks[task].is_message() { _ = processor.kernel.lock() }
   }
 
   processor.is_touched = false

@@ -137,3 +137,99 @@ test "a trace is the run that's reported, for the same seed and length" with sce
     expect row[3] == "6000" and row[7] == "{tenths / 10}.{tenths % 10}"
   })
 }
+
+fn expect_output(options: Str, input: Str, stdout: Str) {
+  with_tool(() => {
+    expect run_command(options, input: input) == CommandResult { stdout }
+  })
+}
+
+test "a message runs to its end, and then the bus takes the most urgent, even one just released"
+    with scenarios {
+  input = """
+    bus can
+    chain stop period 100 deadline 10 offset 6
+      stage send on can cost 2
+    chain speed period 100 deadline 20 offset 1
+      stage send on can cost 3
+    chain log period 100
+      stage send on can cost 6
+    """
+  stdout = """
+    0 can arrive log send 1
+    0 can release log send 1
+    0 can run log send 1
+    1 can arrive speed send 1
+    1 can release speed send 1
+    6 can finish log send 1
+    6 can arrive stop send 1
+    6 can release stop send 1
+    6 can run stop send 1
+    8 can finish stop send 1
+    8 can run speed send 1
+    11 can finish speed send 1
+    11 can idle
+
+    """
+  expect_output("--for 100 --trace guarded", input, stdout)
+}
+
+test "a bus's report has its blocking, and a bound that a later round reaches" with scenarios {
+  input = """
+    bus can
+    chain a period 10
+      stage send on can cost 4
+    chain b period 14 deadline 13
+      stage send on can cost 4
+    chain c period 14 deadline 13
+      stage send on can cost 4
+    """
+  stdout = """
+    Rounds start for 70 ticks, with seed 1.
+
+    processor  stages   load
+    can             3  97.2%
+
+                                                              |  guarded               |  immediate
+    chain  stage  processor  cost  share  priority  blocking  |    bound  worst  held  |      bound  worst  bunched
+    a      send   can           4     10         1         3  |        7      6     0  |          7      6        0
+    b      send   can           4     13         2         3  |       11      8     0  |         11      8        0
+    c      send   can           4     13         3         0  |       14     14     0  |         14     14        0
+
+                                     |  guarded                           |  immediate
+    chain  period  deadline  rounds  |    bound  worst  mean  late  safe  |      bound  worst  mean  late  safe
+    a          10        10       7  |        7      6   4.9     0   yes  |          7      6   4.9     0   yes
+    b          14        13       5  |       11      8   5.6     0   yes  |         11      8   5.6     0   yes
+    c          14        13       5  |       14     14  12.0     1    no  |         14     14  12.0     1    no
+
+    """
+  expect_output("--for 70", input, stdout)
+}
+
+test "an overloaded message blocks those above it no longer than any other would" with scenarios {
+  input = """
+    bus can
+    chain stop period 10
+      stage send on can cost 3
+    chain flood period 12
+      stage send on can cost 9
+    """
+  stdout = """
+    Rounds start for 60 ticks, with seed 1.
+
+    processor  stages    load
+    can             2  105.0%  overloaded
+
+                                                              |  guarded               |  immediate
+    chain  stage  processor  cost  share  priority  blocking  |    bound  worst  held  |      bound  worst  bunched
+    stop   send   can           3     10         1         8  |       11     11     0  |         11     11        0
+    flood  send   can           9     12         2         0  |     none     15     0  |       none     15        0
+
+                                     |  guarded                           |  immediate
+    chain  period  deadline  rounds  |    bound  worst  mean  late  safe  |      bound  worst  mean  late  safe
+    stop       10        10       6  |       11     11   6.5     1    no  |         11     11   6.5     1    no
+    flood      12        12       5  |     none     15  12.6     1    no  |       none     15  12.6     1    no
+
+    """
+  expect_output("--for 60", input, stdout)
+}

@@ -1,11 +1,12 @@
 // Reads a workload, which has one declaration on each line:
 //
 //   processor NAME
+//   bus NAME
 //   chain NAME period TICKS [deadline TICKS] [offset TICKS]
 //   stage NAME on PROCESSOR cost TICKS[..TICKS]
 //
 // A stage belongs to the chain above it, and # begins a comment.
-import ./workload { Chain, Cost, Span, Stage, Ticks, Workload, max_ticks }
+import ./workload { Chain, Cost, Processor, Span, Stage, Ticks, Workload, max_ticks }
 
 const byte_order_mark = "\u{feff}"
 
@@ -45,19 +46,22 @@ fn Reader.read_line(edit self, line: [u8]) {
 
   match words {
     [] => {}
-    ["processor", name] => @add_processor(name)
+    ["processor", name] => @add_processor(Processor { name })
     ["processor", ..] => fail @invalid("expected: processor NAME")
+    ["bus", name] => @add_processor(Processor { name, is_bus: true })
+    ["bus", ..] => fail @invalid("expected: bus NAME")
     ["chain", name, ..] => @add_chain(name, words[2..])
     ["stage", name, "on", processor, "cost", cost] => @add_stage(name, processor, cost)
     ["stage", ..] => fail @invalid("expected: stage NAME on PROCESSOR cost TICKS[..TICKS]")
-    else => fail @invalid("expected processor, chain or stage, and then a name")
+    else => fail @invalid("expected processor, bus, chain or stage, and then a name")
   }
 }
 
-fn Reader.add_processor(edit self, name: Str) {
+fn Reader.add_processor(edit self, processor: Processor) {
+  name = processor.name
   if @processor_indexes.has(name) { fail @invalid("there's already a processor named {name}") }
   @processor_indexes[name] = @workload.processors.size
-  @workload.processors.push(name)
+  @workload.processors.push(processor)
 }
 
 fn Reader.add_chain(edit self, name: Str, settings: [Str]) {

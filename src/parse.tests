@@ -1,10 +1,10 @@
 test "every part of the format" {
-  text = "\u{feff}# a crane\r\nprocessor a\r\nprocessor b\n\n"
+  text = "\u{feff}# a crane\r\nprocessor a\r\nbus b\n\n"
     + "chain sway offset 3 period 20 deadline 35  # in any order\n"
     + "  stage sense on b cost 2..4\n\tstage drive on a cost 5\n"
     + "chain lamp period 7\nstage sense on a cost 1"
   workload = parse(text)
-  expect workload.processors == ["a", "b"]
+  expect workload.processors == [Processor { name: "a" }, Processor { name: "b", is_bus: true }]
   expect workload.chains == [
     Chain {
       name: "sway",
@@ -38,6 +38,8 @@ fn after_a_chain(line: Str) -> Text {
 test after_a_chain {
   "processor p"                        => "4: there's already a processor named p"
   "processor q r"                      => "4: expected: processor NAME"
+  "bus p"                              => "4: there's already a processor named p"
+  "bus"                                => "4: expected: bus NAME"
   "chain c period 1"                   => "4: there's already a chain named c"
   "chain d deadline 1"                 => "4: chain d needs a period"
   "chain d period"                     => "4: expected: chain NAME period TICKS [deadline TICKS] [offset TICKS]"
@@ -49,7 +51,7 @@ test after_a_chain {
   "stage t on p cost 3..2"             => "4: a cost range goes from low to high"
   "stage t on p"                       => "4: expected: stage NAME on PROCESSOR cost TICKS[..TICKS]"
   "stage t\u{1b} on p cost 1"          => "4: the line has a control character"
-  "task t"                             => "4: expected processor, chain or stage, and then a name"
+  "task t"                             => "4: expected processor, bus, chain or stage, and then a name"
   "stage t on p cost 1000000000000000" => "accepted"
 }
 

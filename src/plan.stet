@@ -1,5 +1,8 @@
 // Divides each chain's deadline among its stages, and ranks the stages on each processor.
-import ./workload { Chain, Cost, Span, Ticks, Workload }
+import ./workload { Chain, Cost, Span, Stage, Ticks, Workload }
+
+// What each of a stage's rounds takes when it first runs.
+pub type Hold = nothing | bus
 
 // A stage, with all that's needed to run it and to analyze it.
 pub data Task {
@@ -12,6 +15,18 @@ pub data Task {
   share: Ticks,  // its part of the chain's deadline
   processor: Size,
   priority: Size,  // 0 is the most urgent on its processor
+  hold: Hold,
+  ceiling: Size,  // only a priority above this preempts a round during its hold
+}
+
+pub fn Task.is_message(self) -> Bool { @hold is :bus }
+
+// How long a round can run before its hold ends.
+pub fn Task.hold_ticks(self) -> Ticks {
+  match @hold {
+    :nothing => 0
+    :bus => @cost.worst
+  }
 }
 
 pub fn Task.is_first(self) -> Bool { @position == 0 }
@@ -78,6 +93,7 @@ spec fn is_declared(workload: Workload, task: Task) -> Bool {
     and task.is_last == (task.position == chain.stages.size - 1)
     and (task.offset == chain.offset and task.period == chain.period)
     and (task.cost == stage.cost and task.processor == stage.processor)
+    and task.hold == hold_of(workload, stage)
     and shares_of(chain).get(task.position) == task.share
 }
 
@@ -88,12 +104,12 @@ pub fn Plan.new(workload: Workload) -> Plan {
   Plan.by_shares(tasks_of(workload), workload.processors.size)
 }
 
-// Sets these tasks' priorities from their shares.
+// Sets these tasks' priorities from their shares, and their ceilings from those.
 pub fn Plan.by_shares(take unranked: List<Task>, processor_count: Size) -> Plan {
   proved require are_chains(unranked)
   claim result.tasks.size == unranked.size
   claim every index, task in result.tasks {
-    task == Task { ..unranked[index], priority: task.priority }
+    task == Task { ..unranked[index], priority: task.priority, ceiling: task.ceiling }
   }
 
   var order = List<Size>.filled_by(unranked.size, index => index)
@@ -119,6 +135,7 @@ pub fn Plan.by_shares(take unranked: List<Task>, processor_count: Size) -> Plan 
 
     edit indexes = ranked[tasks[index].processor]
     tasks[index].priority = indexes.size
+    tasks[index].ceiling = if tasks[index].is_message() { 0 } else { indexes.size }
     indexes.push(index)
   }
 
@@ -145,10 +162,16 @@ fn tasks_of(workload: Workload) -> List<Task> {
       share: shares[position],
       processor: chain.stages[position].processor,
       priority: 0,
+      hold: hold_of(workload, chain.stages[position]),
+      ceiling: 0,
     }))
   }
 
   tasks
+}
+
+fn hold_of(workload: Workload, stage: Stage) -> Hold {
+  if workload.processors[stage.processor].is_bus { :bus } else { :nothing }
 }
 
 fn shares_of(chain: Chain) -> List<Int> {

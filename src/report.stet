@@ -1,5 +1,6 @@
 // Lays out the guarded and the immediate outcomes side by side, or one run's events.
 import unicode { Align }
+import ./blocking { blocking_times }
 import ./load { Load }
 import ./machine { Event }
 import ./outcome { Outcome }
@@ -20,7 +21,7 @@ pub fn report(workload: Workload, plan: Plan, guarded: [Outcome], immediate: [Ou
 // TIME PROCESSOR ACTION CHAIN STAGE ROUND, with rounds counted from 1.
 pub fn trace_line(workload: Workload, plan: Plan, event: Event) -> Text {
   task = plan.tasks[event.task]
-  processor = workload.processors[task.processor]
+  processor = workload.processors[task.processor].name
   if event.action is :idle { return "{event.time} {processor} idle\n" }
 
   chain = workload.chains[task.chain]
@@ -36,7 +37,7 @@ fn processor_table(workload: Workload, plan: Plan) -> Text {
       load.add(plan.tasks[index].cost.worst, plan.tasks[index].period)
     }
 
-    var row: Row = [workload.processors[processor], "{indexes.size}", load.percentage()]
+    var row: Row = [workload.processors[processor].name, "{indexes.size}", load.percentage()]
     if load.is_overload() { row.push("overloaded") }
     rows.push(row)
   }
@@ -45,9 +46,13 @@ fn processor_table(workload: Workload, plan: Plan) -> Text {
 }
 
 fn stage_table(workload: Workload, plan: Plan, guarded: [Outcome], immediate: [Outcome]) -> Text {
+  blocking = blocking_times(plan)
+  shows_blocking = workload.processors.any(processor => processor.is_bus)
+  var planned = headings("chain stage processor cost share priority")
+  if shows_blocking { planned.push("blocking") }
   var rows: List<Row> = [
-    ["", "", "", "", "", "", "|", "guarded", "", "", "|", "immediate"],
-    headings("chain stage processor cost share priority | bound worst held | bound worst bunched"),
+    List.filled(planned.size, "") + ["|", "guarded", "", "", "|", "immediate"],
+    planned + headings("| bound worst held | bound worst bunched"),
   ]
 
   for index, task in plan.tasks {
@@ -55,9 +60,10 @@ fn stage_table(workload: Workload, plan: Plan, guarded: [Outcome], immediate: [O
     var row: Row = [
       chain.name,
       chain.stages[task.position].name,
-      workload.processors[task.processor],
+      workload.processors[task.processor].name,
     ]
     row += ["{task.cost}", "{task.share}", "{task.priority + 1}"]
+    if shows_blocking { row.push("{blocking[task.processor][task.priority]}") }
     row += delay_cells(guarded[index]) + ["{guarded[index].held}"]
     row += delay_cells(immediate[index]) + ["{immediate[index].bunched}"]
     rows.push(row)

@@ -36,6 +36,10 @@ pub fn Demand.new(
   Demand { period, cost, jitter, blocking, is_message, surplus }
 }
 
+pub fn Demand.with_jitter(self, jitter: Jitter) -> Demand {
+  Demand(@period, @cost, jitter, @blocking, @is_message)
+}
+
 // How long a round goes on after the window that it needs. A message needs room only for its first
 // tick, since nothing can delay the rest.
 pub fn Demand.tail(self) -> Ticks {

@@ -1,6 +1,6 @@
 // Workloads for the other tests.
 import random
-import ./workload { Chain, Cost, Stage, Workload }
+import ./workload { Chain, Cost, Processor, Stage, Workload }
 
 // The second example in Sun and Liu's paper, with deadlines that give its priorities.
 pub const bunching = """
@@ -37,5 +37,8 @@ pub fn small_workload(seed: Int) -> Workload {
     chains.push(Chain { name: "c{chain_index}", period, deadline, offset, stages })
   }
 
-  Workload { processors: List.filled_by(processor_count, index => "p{index}"), chains }
+  Workload {
+    processors: List.filled_by(processor_count, index => Processor { name: "p{index}" }),
+    chains,
+  }
 }

@@ -15,10 +15,13 @@ Cost is Shown {
   }
 }
 
+// On a bus, a round that has begun runs to its end.
+pub data Processor { name: Text, is_bus: Bool = false }
+
 // `processor` is an index into the workload's processors.
 pub data Stage { name: Text, processor: Size, cost: Cost }
 
 // Round n, counting from 0, starts at `offset + n * period`, and is due `deadline` ticks later.
 pub data Chain { name: Text, period: Span, deadline: Span, offset: Ticks, stages: List<Stage> }
 
-pub data Workload { processors: List<Text>, chains: List<Chain> }
+pub data Workload { processors: List<Processor>, chains: List<Chain> }

@@ -3,7 +3,7 @@
 import random
 import ./gate { Policy }
 import ./plan { Plan, Task }
-import ./workload { Chain, Cost, Stage, Workload }
+import ./workload { Chain, Cost, Processor, Stage, Workload }
 
 // One stage's rounds, counted back from the latest to start, so that states repeat.
 data Queue {
@@ -116,7 +116,7 @@ fn World.after_tick(self, plan: Plan) -> List<World> {
 // overloaded.
 pub fn tiny_workload(seed: Int) -> Workload {
   var rng = random.new(seed), chains = List<Chain>(), free = List.filled(rng.between(2, 3), 24)
-  processors = List.filled_by(free.size, index => "p{index}")
+  processors = List.filled_by(free.size, index => Processor { name: "p{index}" })
   for chain_index in 0..rng.between(2, 3) {
     period = [4, 6, 8, 12][rng.below(4)]
     var stages = List<Stage>()
