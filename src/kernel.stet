@@ -125,8 +125,11 @@ pub fn Kernel.running(self) -> Job? {
     first
   }
 
-  Job { priority, round: @finished[priority] }
+  @oldest(priority)
 }
+
+// This stage's oldest round that isn't finished.
+pub fn Kernel.oldest(self, priority: Size) -> Job { Job { priority, round: @finished[priority] } }
 
 // Gives the running job its stage's lock, unless it has it already. Returns whether it took it.
 pub fn Kernel.lock(edit self) -> Bool {

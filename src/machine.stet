@@ -20,6 +20,8 @@ pub type Action =
   | release
   | bunch  // a release that a guard would have held
   | run    // it takes the processor, for the first time or after being preempted
+  | lock
+  | unlock
   | finish
   | idle  // its finish has left the processor with nothing that's released
 
@@ -35,18 +37,24 @@ type Processor {
   kernel: Kernel,
   running: Size? = none,  // an index into the plan's tasks
   finish_at: Time = off,
+  unlock_at: Time = off,  // when the running job gives up its lock or the bus
   is_touched: Bool = false,
 }
 
 // Each task draws its costs from a stream of its own, in the order of its rounds, so that they
 // don't depend on how it's scheduled.
-type Progress { costs: random.Rng, work_left: Int, arrived: Int = 0 }
+type Progress {
+  costs: random.Rng,
+  work_left: Int,
+  unlocked_work: Int,  // what's left of this round's work once its hold has ended
+  arrived: Int = 0,
+}
 
 type Machine {
   processors: List<Processor>,
   progress: List<Progress>,
   touched: List<Size> = [],  // the processors to which something has happened at this moment
-  wakeups: Alarms,           // each processor's next finish or timer
+  wakeups: Alarms,           // each processor's next unlock, finish or timer
   first_tasks: List<Size>,
   starts: Alarms,  // each chain's next round
   history: ProofOnly<History>,
@@ -89,7 +97,7 @@ pub fn simulate<E>(
     proof waiting_agrees(machine, plan, now)
     machine.history = proof_only(machine.history.at(now))
 
-    // Every finish comes before any release, so the order of the processors makes no difference.
+    // Unlocks and finishes come before any release, so the processors' order makes no difference.
     while machine.wakeups.next_time() == now {
       invariant machine.is_at(plan, run, now) and machine.has_handed_off()
 
@@ -169,6 +177,8 @@ fn draw(cost: Cost, edit costs: random.Rng) -> Int {
   if cost.best == cost.worst { cost.worst } else { costs.between(cost.best, cost.worst) }
 }
 
+fn unlocked_work(task: Task, cost: Int) -> Int { max(cost - task.hold_ticks(), 0) }
+
 fn Machine.new(plan: Plan, run: Run) -> Machine {
   claim result.agrees(plan) and result.history.run == run
   claim result.has_handed_off() and result.touched.size == 0
@@ -182,7 +192,7 @@ fn Machine.new(plan: Plan, run: Run) -> Machine {
 
     var costs = random.stream(run.seed, index)
     work_left = draw(task.cost, edit costs)
-    progress.push(Progress { costs, work_left })
+    progress.push(Progress { costs, work_left, unlocked_work: unlocked_work(task, work_left) })
     if task.is_first() and task.offset < run.duration { first_tasks.push(index) }
   }
 
@@ -215,6 +225,7 @@ inline fn Machine.wake_next<E>(edit self, plan: Plan, now: Time, observe: fn(Eve
 
   index = @wakeups.next_alarm()
   @touch(index)
+  if @processors[index].unlock_at == now { @unlock(plan, index, now, observe) }
   if @processors[index].finish_at != now {
     @wakeups.set(index, off)
     return
@@ -222,6 +233,24 @@ inline fn Machine.wake_next<E>(edit self, plan: Plan, now: Time, observe: fn(Eve
 
   task = @finish(plan, index, now, observe)
   if not plan.tasks[task].is_last { @hand_off(plan, task + 1, now, observe) }
+}
+
+// Has this processor's running job give up its lock or the bus.
+inline fn Machine.unlock<E>(
+  edit self,
+  plan: Plan,
+  index: Size,
+  now: Time,
+  observe: fn(Event) fails E,
+) {
+  edit processor = @processors[index]
+  task = processor.running else panic("a processor with an unlock time is running a job")
+  processor.kernel.unlock()
+  processor.unlock_at = off
+  if plan.tasks[task].hold is :lock(_) {
+    round = processor.kernel.oldest(plan.tasks[task].priority).round
+    report(edit @history, Event { time: now, action: :unlock, task, round }, observe)
+  }
 }
 
 // Ends this processor's running job, and returns its task.
@@ -246,19 +275,18 @@ inline fn Machine.finish<E>(
 
   @wakeups.set(index, off)
   edit processor = @processors[index]
-  job = processor.kernel.running() else panic("a processor with a finish time is running a job")
-  task = plan.ranked[index][job.priority]
-  prove processor.running == task
+  task = processor.running else panic("a processor with a finish time is running a job")
+  job = processor.kernel.oldest(plan.tasks[task].priority)
   prove every priority, gate in processor.kernel.gates {
     gate.released_at() < now and plan.tasks[plan.ranked[index][priority]].priority == priority
   }
 
-  if plan.tasks[task].is_message() { processor.kernel.unlock() }
   processor.kernel.finish(job.priority, now)
   processor.running = none
   processor.finish_at = off
   edit progress = @progress[task]
   progress.work_left = draw(plan.tasks[task].cost, edit progress.costs)
+  progress.unlocked_work = unlocked_work(plan.tasks[task], progress.work_left)
 
   report(edit @history, Event { time: now, action: :finish, task, round: job.round }, observe)
   prove @history.state.tasks == earlier.tasks.with_item_at(task, Tally {
@@ -398,9 +426,20 @@ inline fn Machine.switch<E>(
     processor.finish_at = now + @progress[task].work_left
     if processor.finish_at == off { panic("a run that could fill the clock is refused") }
     report(edit @history, Event { time: now, action: :run, task, round: job.round }, observe)
-    if plan.tasks[task].is_message() { _ = processor.kernel.lock() }
+
+    processor.unlock_at = off
+    if @progress[task].work_left > @progress[task].unlocked_work {
+      processor.unlock_at = processor.finish_at - @progress[task].unlocked_work
+      is_first_run = processor.kernel.lock()
+      if is_first_run and plan.tasks[task].hold is :lock(_) {
+        report(edit @history, Event { time: now, action: :lock, task, round: job.round }, observe)
+      }
+    }
   }
 
   processor.is_touched = false
-  @wakeups.set(index, min(processor.finish_at, processor.kernel.next_timer() else off))
+  @wakeups.set(
+    index,
+    min(min(processor.unlock_at, processor.finish_at), processor.kernel.next_timer() else off),
+  )
 }

@@ -54,7 +54,7 @@ fn observe(workload: Workload, plan: Plan, run: Run) -> List<Outcome> {
         delay = event.time - (task.offset + event.round * task.period)
         outcome.add_round(delay, workload.chains[task.chain].deadline)
       }
-      :run | :idle => {}
+      :run | :lock | :unlock | :idle => {}
     }
   })
 

@@ -2,11 +2,12 @@
 //
 //   processor NAME
 //   bus NAME
+//   lock NAME on PROCESSOR
 //   chain NAME period TICKS [deadline TICKS] [offset TICKS]
-//   stage NAME on PROCESSOR cost TICKS[..TICKS]
+//   stage NAME on PROCESSOR cost TICKS[..TICKS] [uses LOCK for TICKS]
 //
 // A stage belongs to the chain above it, and # begins a comment.
-import ./workload { Chain, Cost, Processor, Span, Stage, Ticks, Workload, max_ticks }
+import ./workload { Chain, Cost, LockUse, Processor, Span, Stage, Ticks, Workload, max_ticks }
 
 const byte_order_mark = "\u{feff}"
 
@@ -15,10 +16,13 @@ const other_line_breaks: List<Text> = ["\r", "\u{b}", "\u{c}", "\u{85}", "\u{202
 
 pub data Invalid { line_number: Int, message: Text }
 
+data LockPlace { processor: Size, index: Size }
+
 type Reader {
   workload: Workload = Workload { processors: [], chains: [] },
   line_number: Int = 0,
   processor_indexes: Map<Text, Size> = Map(),
+  lock_places: Map<Text, LockPlace> = Map(),
   chain_names: Set<Text> = Set(),
   chain_line_number: Int = 0,      // where the latest chain was declared
   stage_names: Set<Text> = Set(),  // in the latest chain
@@ -50,10 +54,15 @@ fn Reader.read_line(edit self, line: [u8]) {
     ["processor", ..] => fail @invalid("expected: processor NAME")
     ["bus", name] => @add_processor(Processor { name, is_bus: true })
     ["bus", ..] => fail @invalid("expected: bus NAME")
+    ["lock", name, "on", processor] => @add_lock(name, processor)
+    ["lock", ..] => fail @invalid("expected: lock NAME on PROCESSOR")
     ["chain", name, ..] => @add_chain(name, words[2..])
-    ["stage", name, "on", processor, "cost", cost] => @add_stage(name, processor, cost)
-    ["stage", ..] => fail @invalid("expected: stage NAME on PROCESSOR cost TICKS[..TICKS]")
-    else => fail @invalid("expected processor, bus, chain or stage, and then a name")
+    ["stage", name, "on", processor, "cost", cost] => @add_stage(@stage(name, processor, cost))
+    ["stage", name, "on", processor, "cost", cost, "uses", lock, "for", ticks] =>
+      @add_stage(@with_lock(@stage(name, processor, cost), lock, ticks))
+    ["stage", ..] =>
+      fail @invalid("expected: stage NAME on PROCESSOR cost TICKS[..TICKS] [uses LOCK for TICKS]")
+    else => fail @invalid("expected processor, bus, lock, chain or stage, and then a name")
   }
 }
 
@@ -62,6 +71,17 @@ fn Reader.add_processor(edit self, processor: Processor) {
   if @processor_indexes.has(name) { fail @invalid("there's already a processor named {name}") }
   @processor_indexes[name] = @workload.processors.size
   @workload.processors.push(processor)
+}
+
+fn Reader.add_lock(edit self, name: Str, processor_name: Str) {
+  if @lock_places.has(name) { fail @invalid("there's already a lock named {name}") }
+  processor = @processor_named(processor_name)
+  if @workload.processors[processor].is_bus {
+    fail @invalid("{processor_name} is a bus, and a bus can't have a lock")
+  }
+
+  @lock_places[name] = LockPlace { processor, index: @workload.processors[processor].locks.size }
+  @workload.processors[processor].locks.push(name)
 }
 
 fn Reader.add_chain(edit self, name: Str, settings: [Str]) {
@@ -92,22 +112,35 @@ fn Reader.add_chain(edit self, name: Str, settings: [Str]) {
   @stage_names = Set()
 }
 
-fn Reader.add_stage(edit self, name: Str, processor_name: Str, cost_range: Str) {
+fn Reader.stage(self, name: Str, processor_name: Str, cost_range: Str) -> Stage {
   if @workload.chains.is_empty() { fail @invalid("a stage needs a chain above it") }
   if @stage_names.has(name) { fail @invalid("this chain already has a stage named {name}") }
 
-  // A misspelled name mustn't become a spare processor, which would make the bounds too good.
-  processor = @processor_indexes.get(processor_name)
-    else fail @invalid("no processor named {processor_name} is declared above")
-
+  processor = @processor_named(processor_name)
   (low, high) = cost_range.cut_text("..")
   best = @span("a cost", low)
   worst = @span("a cost", high else low)
   if best > worst { fail @invalid("a cost range goes from low to high") }
 
-  stage = Stage { name, processor, cost: Cost { best, worst } }
+  Stage { name, processor, cost: Cost { best, worst } }
+}
+
+fn Reader.with_lock(self, stage: Stage, name: Str, length: Str) -> Stage {
+  place = @lock_places.get(name) else fail @invalid("no lock named {name} is declared above")
+  if place.processor != stage.processor { fail @invalid("lock {name} is on another processor") }
+
+  ticks = @number("a lock's time", length, least: 1, most: stage.cost.worst)
+  Stage { ..stage, lock_use: LockUse { lock: place.index, ticks } }
+}
+
+fn Reader.add_stage(edit self, take stage: Stage) {
+  @stage_names.add(stage.name)
   @workload.chains[@workload.chains.size - 1].stages.push(stage)
-  @stage_names.add(name)
+}
+
+// A misspelled name mustn't become a spare processor, which would make the bounds too good.
+fn Reader.processor_named(self, name: Str) -> Size {
+  @processor_indexes.get(name) else fail @invalid("no processor named {name} is declared above")
 }
 
 fn Reader.finish(take self) -> Workload {
@@ -124,9 +157,9 @@ fn Reader.check_latest_chain(self) {
 
 fn Reader.span(self, what: Str, word: Str) -> Span { @number(what, word, least: 1) }
 
-fn Reader.number(self, what: Str, word: Str, least: Ticks) -> Ticks {
-  if word.parse_digits(10) is some(number) and least <= number <= max_ticks { return number }
-  fail @invalid("{what} is a whole number of ticks from {least} to {max_ticks.with_commas()}")
+fn Reader.number(self, what: Str, word: Str, least: Ticks, most: Ticks = max_ticks) -> Ticks {
+  if word.parse_digits(10) is some(number) and least <= number <= most { return number }
+  fail @invalid("{what} is a whole number of ticks from {least} to {most.with_commas()}")
 }
 
 fn Reader.invalid(self, message: Str) -> Invalid { Invalid { line_number: @line_number, message } }

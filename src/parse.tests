@@ -49,10 +49,41 @@ test after_a_chain {
   "stage s on p cost 1"                => "4: this chain already has a stage named s"
   "stage t on q cost 1"                => "4: no processor named q is declared above"
   "stage t on p cost 3..2"             => "4: a cost range goes from low to high"
-  "stage t on p"                       => "4: expected: stage NAME on PROCESSOR cost TICKS[..TICKS]"
+  "stage t on p"                       => "4: expected: stage NAME on PROCESSOR cost TICKS[..TICKS] [uses LOCK for TICKS]"
   "stage t\u{1b} on p cost 1"          => "4: the line has a control character"
-  "task t"                             => "4: expected processor, bus, chain or stage, and then a name"
+  "task t"                             => "4: expected processor, bus, lock, chain or stage, and then a name"
   "stage t on p cost 1000000000000000" => "accepted"
+}
+
+const with_locks =
+  "processor p\nprocessor q\nbus can\nlock file on q\nlock map on p\nchain c period 9\n"
+
+test "a stage's lock is one of its own processor's, and a lock needn't be used" {
+  workload = parse("{with_locks}lock log on p\nstage s on p cost 2..4 uses log for 3")
+  expect workload.processors.map(processor => processor.locks) == [["map", "log"], ["file"], []]
+  expect workload.chains[0].stages[0].lock_use == LockUse { lock: 1, ticks: 3 }
+}
+
+fn after_locks(line: Str) -> Text { complaint("{with_locks}{line}") }
+
+test after_locks {
+  "lock map on p"                                 => "7: there's already a lock named map"
+  "lock map on q"                                 => "7: there's already a lock named map"
+  "lock log on can"                               => "7: can is a bus, and a bus can't have a lock"
+  "lock log on r\nprocessor r"                    => "7: no processor named r is declared above"
+  "lock log"                                      => "7: expected: lock NAME on PROCESSOR"
+  "stage s on p cost 1 uses log for 1\nlock log on p" => "7: no lock named log is declared above"
+  "stage s on q cost 1 uses map for 1"            => "7: lock map is on another processor"
+  "stage s on can cost 1 uses map for 1"          => "7: lock map is on another processor"
+  "stage s on p cost 2..4 uses map for 0"         => "7: a lock's time is a whole number of ticks from 1 to 4"
+  "stage s on p cost 2..4 uses map for 5"         => "7: a lock's time is a whole number of ticks from 1 to 4"
+  "stage s on p cost 2..4 uses map for 4"         => "accepted"
+  "lock p on p\nstage s on p cost 1 uses p for 1" => "accepted"
+}
+
+test "a stage uses one lock, for a stated time" {
+  ending = each("uses map", "uses map for", "uses map for 1 uses map for 1")
+  expect after_locks("stage s on p cost 1 {ending}").starts_with("7: expected: stage NAME")
 }
 
 test "a number has to be in range" {

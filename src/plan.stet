@@ -1,8 +1,8 @@
 // Divides each chain's deadline among its stages, and ranks the stages on each processor.
-import ./workload { Chain, Cost, Span, Stage, Ticks, Workload }
+import ./workload { Chain, Cost, LockUse, Span, Stage, Ticks, Workload }
 
 // What each of a stage's rounds takes when it first runs.
-pub type Hold = nothing | bus
+pub type Hold = nothing | bus | lock(LockUse)
 
 // A stage, with all that's needed to run it and to analyze it.
 pub data Task {
@@ -26,6 +26,7 @@ pub fn Task.hold_ticks(self) -> Ticks {
   match @hold {
     :nothing => 0
     :bus => @cost.worst
+    :lock(use) => use.ticks
   }
 }
 
@@ -135,11 +136,27 @@ pub fn Plan.by_shares(take unranked: List<Task>, processor_count: Size) -> Plan 
 
     edit indexes = ranked[tasks[index].processor]
     tasks[index].priority = indexes.size
-    tasks[index].ceiling = if tasks[index].is_message() { 0 } else { indexes.size }
     indexes.push(index)
   }
 
+  ceilings = ranked.map(indexes => ceilings_of(indexes.map(index => tasks[index].hold)))
+  for edit task in tasks { task.ceiling = ceilings[task.processor][task.priority] }
+
   Plan { tasks, ranked }
+}
+
+// `holds` are those of one processor's stages, in order of priority.
+fn ceilings_of(holds: [Hold]) -> List<Size> {
+  var ceilings = List<Size>(), first_users = Map<Size, Size>()
+  for priority, hold in holds {
+    ceilings.push(match hold {
+      :nothing => priority
+      :bus => 0
+      :lock(use) => first_users.get_or_insert(use.lock, priority)
+    })
+  }
+
+  ceilings
 }
 
 fn tasks_of(workload: Workload) -> List<Task> {
@@ -171,7 +188,8 @@ fn tasks_of(workload: Workload) -> List<Task> {
 }
 
 fn hold_of(workload: Workload, stage: Stage) -> Hold {
-  if workload.processors[stage.processor].is_bus { :bus } else { :nothing }
+  if workload.processors[stage.processor].is_bus { return :bus }
+  if stage.lock_use is some(use) { :lock(use) } else { :nothing }
 }
 
 fn shares_of(chain: Chain) -> List<Int> {

@@ -47,7 +47,8 @@ fn processor_table(workload: Workload, plan: Plan) -> Text {
 
 fn stage_table(workload: Workload, plan: Plan, guarded: [Outcome], immediate: [Outcome]) -> Text {
   blocking = blocking_times(plan)
-  shows_blocking = workload.processors.any(processor => processor.is_bus)
+  shows_blocking =
+    workload.processors.any(processor => processor.is_bus or not processor.locks.is_empty())
   var planned = headings("chain stage processor cost share priority")
   if shows_blocking { planned.push("blocking") }
   var rows: List<Row> = [

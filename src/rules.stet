@@ -73,6 +73,7 @@ pub spec fn State.allows(self, plan: Plan, run: Run, event: Event) -> Bool {
     :release => is_waiting and not is_early(task, tally, activity, @now)
     :bunch => is_waiting and is_early(task, tally, activity, @now) and run.policy == :immediate
     :run => is_oldest and @is_most_urgent(plan, event.task)
+    :lock | :unlock => is_oldest and activity.running == event.task
     :finish => is_oldest
       and activity.running == event.task
       and task.cost.best <= tally.spent <= task.cost.worst
@@ -96,7 +97,7 @@ pub spec fn State.after(self, plan: Plan, event: Event) -> State {
       idle_at = if next.is_idle(plan, processor) { @now } else { activity.idle_at }
       next.with_activity(processor, Activity { running: none, idle_at })
     }
-    :idle => self
+    :lock | :unlock | :idle => self
   }
 }
 

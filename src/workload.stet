@@ -16,10 +16,13 @@ Cost is Shown {
 }
 
 // On a bus, a round that has begun runs to its end.
-pub data Processor { name: Text, is_bus: Bool = false }
+pub data Processor { name: Text, is_bus: Bool = false, locks: List<Text> = [] }
+
+// `lock` is an index into the locks of the stage's processor.
+pub data LockUse { lock: Size, ticks: Span }
 
 // `processor` is an index into the workload's processors.
-pub data Stage { name: Text, processor: Size, cost: Cost }
+pub data Stage { name: Text, processor: Size, cost: Cost, lock_use: LockUse? = none }
 
 // Round n, counting from 0, starts at `offset + n * period`, and is due `deadline` ticks later.
 pub data Chain { name: Text, period: Span, deadline: Span, offset: Ticks, stages: List<Stage> }
