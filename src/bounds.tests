@@ -94,7 +94,7 @@ test "the largest periods and costs" {
 }
 
 test "no stage finishes later than its bound" (seed: Int) {
-  plan = Plan(samples.small_workload(seed))
+  plan = Plan(samples.any_workload(seed))
   for policy in Policy.all {
     bounds = finish_bounds(plan, policy)
     simulate(plan, Run { policy, duration: 2000, seed }, event => {
@@ -107,7 +107,7 @@ test "no stage finishes later than its bound" (seed: Int) {
 }
 
 test "running out of effort never lowers a bound" (seed: Int, effort: u8) {
-  plan = Plan(samples.small_workload(seed))
+  plan = Plan(samples.any_workload(seed))
   exact = immediate_bounds(plan, max_effort)
   for index, found in immediate_bounds(plan, effort) {
     if found is some(loose) { expect exact[index] is some(bound) and bound <= loose }
@@ -115,7 +115,7 @@ test "running out of effort never lowers a bound" (seed: Int, effort: u8) {
 }
 
 test "with guards, only an overload at or before a stage leaves it without a bound" (seed: Int) {
-  plan = Plan(samples.small_workload(seed))
+  plan = Plan(samples.any_workload(seed))
   bounds = finish_bounds(plan, :guarded)
   all_periods = 2_329_089_562_800  // the least common multiple of 1 to 30
   for index, task in plan.tasks {
@@ -169,7 +169,7 @@ test "no choice of costs beats a bound, and no run beats the worst choice" (seed
 test "that holds too where a run's last round is its slowest" { check_worst_cases(26321) }
 
 fn check_worst_cases(seed: Int) {
-  plan = Plan(tiny_workload(seed))
+  plan = Plan(samples.either_kind(tiny_workload(seed), seed))
   for policy in Policy.all {
     bounds = finish_bounds(plan, policy)
     expect policy == :immediate or bounds.all(bound => bound is not none)
@@ -199,4 +199,63 @@ test "a quick stage below a long one gets its true bound, on a lightly loaded pr
       stage s on p cost 1
     """
   expect bounds_of(text, each(Policy.all)) == "300000 300001"
+}
+
+test "some choice of costs takes the urgent stage to its bound, behind a message or a lock" {
+  bus = """
+    bus can
+    chain stop period 10 offset 1
+      stage send on can cost 1..2
+    chain log period 20
+      stage send on can cost 2..6
+    """
+  lock = """
+    processor p
+    lock map on p
+    chain steer period 10 offset 1
+      stage s on p cost 1..2 uses map for 1
+    chain survey period 20
+      stage s on p cost 2..9 uses map for 6
+    """
+  policy = each(Policy.all)
+  expect worst_of(bus, policy) == "7 6" and bounds_of(bus, policy) == "7 8"
+  expect worst_of(lock, policy) == "7 11" and bounds_of(lock, policy) == "7 13"
+}
+
+// Holding the lock throughout, survey can't be preempted, and never takes more than 11 ticks.
+test "a stage's own lock doesn't lower its bound" {
+  text = """
+    processor p
+    lock map on p
+    chain steer period 10
+      stage s on p cost 2 uses map for 1
+    chain survey period 20
+      stage s on p cost 9 uses map for 9
+    """
+  expect bounds_of(text, each(Policy.all)) == "10 13"
+}
+
+test "a full processor or bus has finite bounds, above the longest and most overloaded blocker" {
+  bus = """
+    bus can
+    chain a period 4
+      stage s on can cost 2
+    chain b period 6
+      stage s on can cost 3
+    chain flood period 7
+      stage s on can cost {max_ticks}
+    """
+  lock = """
+    processor p
+    lock map on p
+    chain a period 4
+      stage s on p cost 2 uses map for 1
+    chain b period 6
+      stage s on p cost 3
+    chain flood period 7
+      stage s on p cost {max_ticks} uses map for {max_ticks}
+    """
+  policy = each(Policy.all)
+  expect bounds_of(bus, policy) == "{max_ticks + 1} {2 * max_ticks + 3} none"
+  expect bounds_of(lock, policy) == "{max_ticks + 1} {2 * max_ticks + 5} none"
 }

@@ -1,3 +1,4 @@
+import ./blocking { blocking_times }
 import ./model
 import ./parse { parse }
 import ./samples
@@ -47,7 +48,7 @@ fn in_fixed_order(events: [Event]) -> List<Event> {
 }
 
 test "gives the same events as a model that goes tick by tick" (seed: Int, duration: u8) {
-  plan = Plan(samples.small_workload(seed))
+  plan = Plan(samples.any_workload(seed))
   for policy in Policy.all {
     run = Run { policy, duration, seed }
     expect in_fixed_order(events_of(plan, run)) == in_fixed_order(model.events_of(plan, run))
@@ -68,7 +69,7 @@ test "agrees with the model when one processor has more than 64 stages" {
 // The next tests check the rules on the events alone, in case the model shares a mistake.
 
 test "every round is finished, and no stage starts it before its predecessor has" (seed: Int) {
-  plan = Plan(samples.small_workload(seed))
+  plan = Plan(samples.any_workload(seed))
   for policy in Policy.all {
     var finished = List.filled(plan.tasks.size, 0), latest = 0
     for event in events_of(plan, Run { policy, duration: 300, seed }) {
@@ -87,7 +88,7 @@ test "every round is finished, and no stage starts it before its predecessor has
 }
 
 test "guarded releases are a period apart unless the processor ran out of work" (seed: Int) {
-  plan = Plan(samples.small_workload(seed))
+  plan = Plan(samples.any_workload(seed))
   var unfinished = List.filled(plan.ranked.size, 0)
   var released_at = Map<Int, Int>()  // only of the tasks whose processor has been busy since
   for event in events_of(plan, Run { policy: :guarded, duration: 300, seed }) {
@@ -102,6 +103,66 @@ test "guarded releases are a period apart unless the processor ran out of work" 
         released_at.retain((index, _) => plan.tasks[index].processor != task.processor)
       }
     }
+  }
+}
+
+fn shared_plan(seed: Int) -> Plan {
+  Plan(samples.with_buses_and_locks(samples.small_workload(seed), seed))
+}
+
+test "no two rounds hold one lock at once, and no message is interrupted" (seed: Int) {
+  plan = shared_plan(seed)
+  var held = Set<(Size, Size)>(), busy_buses = Set<Size>()
+  for event in events_of(plan, Run { policy: each(Policy.all), duration: 300, seed }) {
+    task = plan.tasks[event.task]
+    match (event.action, task.hold) {
+      (:lock, :lock(use)) => expect held.add((task.processor, use.lock))
+      (:unlock, :lock(use)) => expect held.swap_remove((task.processor, use.lock))
+      (:run, :bus) => expect busy_buses.add(task.processor)
+      (:finish, :bus) => expect busy_buses.swap_remove(task.processor)
+      else => expect event.action is not :lock | :unlock
+    }
+  }
+
+  expect held.is_empty() and busy_buses.is_empty()
+}
+
+test "while a round is released, less urgent stages run for at most its blocking" (seed: Int) {
+  plan = shared_plan(seed)
+  blocking = blocking_times(plan)
+  var running = Map<Size, Size>(), waits = Map<(Size, Int), Int>(), now = 0
+  for event in events_of(plan, Run { policy: each(Policy.all), duration: 100, seed }) {
+    for (index, _), edit wait in waits {
+      task = plan.tasks[index]
+      if running.get(task.processor) is some(priority) and priority > task.priority {
+        wait += event.time - now
+      }
+    }
+
+    now = event.time
+    task = plan.tasks[event.task]
+    if event.action is :release | :bunch { waits[(event.task, event.round)] = 0 }
+    if event.action is :run { running[task.processor] = task.priority }
+    if event.action is :finish {
+      _ = running.swap_remove(task.processor)
+      expect waits.swap_remove((event.task, event.round)) is some(wait)
+        and wait <= blocking[task.processor][task.priority]
+    }
+  }
+}
+
+test "a lock directly follows a first run, and an unlock leads its processor's events" (seed: Int) {
+  plan = shared_plan(seed)
+  events = events_of(plan, Run { policy: each(Policy.all), duration: 300, seed })
+  var begun = Set<(Size, Int)>(), acted_at = List.filled(plan.ranked.size, -1)
+  for at, event in events {
+    task = plan.tasks[event.task]
+    if event.action is :run and begun.add((event.task, event.round)) and task.hold is :lock(_) {
+      expect events[at + 1] == Event { ..event, action: :lock }
+    }
+
+    if event.action is :unlock { expect acted_at[task.processor] < event.time }
+    if event.action is not :arrive { acted_at[task.processor] = event.time }
   }
 }
 
@@ -122,7 +183,7 @@ fn time_spent(plan: Plan, run: Run) -> Map<(Int, Int), Int> {
 }
 
 test "a round costs what was declared, and the same with guards as without" (seed: Int) {
-  plan = Plan(samples.small_workload(seed))
+  plan = Plan(samples.any_workload(seed))
   spent = time_spent(plan, Run { policy: :guarded, duration: 200, seed })
   expect spent == time_spent(plan, Run { policy: :immediate, duration: 200, seed })
   for (task, _), ticks in spent {

@@ -4,7 +4,14 @@ import random
 import ./machine { Action, Event, Run }
 import ./plan { Plan }
 
-data Job { task: Size, round: Int, work_left: Int, is_released: Bool = false }
+data Job {
+  task: Size,
+  round: Int,
+  work_left: Int,
+  is_released: Bool = false,
+  spent: Int = 0,
+  has_lock: Bool = false,
+}
 
 type Model {
   jobs: List<Job> = [],  // in order of arrival, until they finish
@@ -23,6 +30,7 @@ pub fn events_of(plan: Plan, run: Run) -> List<Event> {
   }
 
   while model.now < run.duration or not model.jobs.is_empty() {
+    model.unlock_jobs(plan)
     model.finish_jobs(plan)
     for index, task in plan.tasks {
       elapsed = model.now - task.offset
@@ -61,6 +69,17 @@ fn Model.arrive(edit self, plan: Plan, task: Size, round: Int) {
   @note(:arrive, job)
 }
 
+fn Model.unlock_jobs(edit self, plan: Plan) {
+  for at in 0..@jobs.size {
+    job = @jobs[at]
+    :lock(use) = plan.tasks[job.task].hold else continue
+    if job.has_lock and (job.spent == use.ticks or job.work_left == 0) {
+      @jobs[at].has_lock = false
+      @note(:unlock, job)
+    }
+  }
+}
+
 fn Model.finish_jobs(edit self, plan: Plan) {
   finished = @jobs.filter(job => job.work_left == 0)
   @jobs.retain(job => job.work_left > 0)
@@ -84,10 +103,33 @@ fn Model.release_jobs(edit self, plan: Plan, run: Run) {
 
 fn Model.work(edit self, plan: Plan, processor: Size) {
   ready = @jobs.filter(job => job.is_released and plan.tasks[job.task].processor == processor)
-  chosen = ready.min_by(job => (plan.tasks[job.task].share, job.task, job.round)) else return
+  unhindered =
+    ready.filter(job => job.has_lock or not ready.any(other => keeps_out(plan, other, job)))
+  chosen = unhindered.min_by(job => (plan.tasks[job.task].share, job.task, job.round)) else return
   if @running[processor] != (chosen.task, chosen.round) { @note(:run, chosen) }
   @running[processor] = (chosen.task, chosen.round)
+  takes_lock = chosen.spent == 0 and plan.tasks[chosen.task].hold is :lock(_)
+  if takes_lock { @note(:lock, chosen) }
   for edit job in @jobs {
-    if job == chosen { job.work_left -= 1 }
+    if job != chosen { continue }
+    job.work_left -= 1
+    job.spent += 1
+    if takes_lock { job.has_lock = true }
+  }
+}
+
+// A message that has begun keeps out every other. A lock's holder keeps out each stage that isn't
+// more urgent than all of that lock's users.
+fn keeps_out(plan: Plan, holder: Job, job: Job) -> Bool {
+  task = plan.tasks[holder.task]
+  match task.hold {
+    :nothing => false
+    :bus => holder.spent > 0 and holder != job
+    :lock(held) => holder.has_lock and plan.tasks.any(user => {
+      user.processor == task.processor
+        and user.hold is :lock(use)
+        and use.lock == held.lock
+        and user.priority <= plan.tasks[job.task].priority
+    })
   }
 }

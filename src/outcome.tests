@@ -5,7 +5,7 @@ import ./samples
 import ./workload { Cost, max_ticks }
 
 test "agrees with counts taken from the model's events" (seed: Int, duration: u8) {
-  workload = samples.small_workload(seed)
+  workload = samples.any_workload(seed)
   plan = Plan(workload)
   for policy in Policy.all {
     run = Run { policy, duration, seed }
@@ -45,6 +45,7 @@ test "delays stay within bounds when tiny and huge times are mixed" (seed: Int) 
     }
   }
 
+  workload = samples.either_kind(workload, seed)
   plan = Plan(workload)
   for policy in Policy.all {
     duration = 10 * max_ticks

@@ -14,7 +14,7 @@ test safe_cell {
 
 // This reads the printed table, so it also sees a cell that's in the wrong row or column.
 test "a chain is called safe only by its own bound, and is then never late" (seed: Int) {
-  workload = samples.small_workload(seed)
+  workload = samples.any_workload(seed)
   plan = Plan(workload)
   outcomes = Policy.all.map(policy => measure(workload, plan, Run { policy, duration: 200, seed }))
   lines = chain_table(workload, plan, outcomes[0], outcomes[1])

@@ -1,6 +1,6 @@
 // Workloads for the other tests.
 import random
-import ./workload { Chain, Cost, Processor, Stage, Workload }
+import ./workload { Chain, Cost, LockUse, Processor, Stage, Workload }
 
 // The second example in Sun and Liu's paper, with deadlines that give its priorities.
 pub const bunching = """
@@ -42,3 +42,30 @@ pub fn small_workload(seed: Int) -> Workload {
     chains,
   }
 }
+
+// Makes some of the processors buses, and has most of the other stages use one of a few locks.
+pub fn with_buses_and_locks(take workload: Workload, seed: Int) -> Workload {
+  var rng = random.stream(seed, 1)
+  for edit processor in workload.processors {
+    processor.is_bus = rng.chance(0.3)
+    if processor.is_bus { continue }
+    processor.locks = List.filled_by(rng.between(1, 3), index => "{processor.name}_{index}")
+  }
+
+  for edit chain in workload.chains {
+    for edit stage in chain.stages {
+      count = workload.processors[stage.processor].locks.size
+      if count == 0 or rng.chance(0.25) { continue }
+      stage.lock_use = LockUse { lock: rng.below(count), ticks: rng.between(1, stage.cost.worst) }
+    }
+  }
+
+  workload
+}
+
+// The workload as it is, and with buses and locks. A test runs once for each.
+pub fn either_kind(workload: Workload, seed: Int) -> Workload {
+  if each(false, true) { with_buses_and_locks(workload, seed) } else { workload }
+}
+
+pub fn any_workload(seed: Int) -> Workload { either_kind(small_workload(seed), seed) }

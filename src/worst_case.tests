@@ -79,12 +79,30 @@ fn World.delay_after_tick(self, plan: Plan, index: Size) -> Int {
   }
 }
 
+// The most urgent of these tasks that has work, unless one that has begun is in its way.
+fn World.chosen(self, plan: Plan, indexes: [Size]) -> Size? {
+  first = try indexes.first_where(index => @queues[index].released > 0)
+  holder = indexes.first_where(index => {
+    spent = @queues[index].spent
+    match plan.tasks[index].hold {
+      :nothing => false
+      :bus => spent > 0
+      :lock(held) => 0 < spent < held.ticks
+        and indexes[..plan.tasks[first].priority + 1].any(
+          user => plan.tasks[user].hold is :lock(use) and use.lock == held.lock
+        )
+    }
+  })
+
+  holder else first
+}
+
 // Each running round may finish once it has had its best cost, and has to by its worst.
 fn World.after_tick(self, plan: Plan) -> List<World> {
   var worlds: List<World> = [self]
   for edit queue in worlds[0].queues { queue.guard_left = max(queue.guard_left - 1, 0) }
   for indexes in plan.ranked {
-    index = indexes.first_where(each => @queues[each].released > 0) else continue
+    index = @chosen(plan, indexes) else continue
     cost = plan.tasks[index].cost
     var choices = List<World>()
     for world in worlds {
