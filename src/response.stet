@@ -107,7 +107,8 @@ pub fn response_time(
   proved require leaves(stage, higher, spare)
   claim responds_within(stage, higher, result - stage.jitter)
 
-  var worst = 0, round = 0, window: Int = stage.cost - stage.tail()
+  var worst = 0, round = 0, window = least_window(stage, spare)
+  var spell = PlainSpell { length: stage.cost, steps_left }
   var surplus: i128 = 0
   for other in higher { surplus += other.surplus }
 
@@ -128,11 +129,16 @@ pub fn response_time(
     round += 1
     prove first_rounds_fit(stage, higher, round, worst - stage.jitter)
 
-    // What's released during a message's tail keeps the bus busy, and can delay its next round. So
-    // its busy spell is known to be over only once a round could have begun before it was due.
-    covered = if stage.is_message { round - 1 } else { round }
-    if window + stage.jitter <= covered * stage.period {
-      proof window_closes(stage, higher, covered, window, worst - stage.jitter)
+    // No round is slower than the worst of those in a plain busy spell. For a stage that has no
+    // blocking and no tail, the window is that spell.
+    has_closed = if stage.blocking == 0 and stage.tail() == 0 {
+      window + stage.jitter <= round * stage.period
+    } else {
+      spell.ends_within(stage, higher, round)
+    }
+
+    if has_closed {
+      proof window_closes(stage, higher, round, window, worst - stage.jitter)
       return worst
     }
 
@@ -153,6 +159,31 @@ pub fn response_time(
   bound = max(i128(worst), later_rounds_bound(stage, round, surplus, spare))
   proof later_rounds_fit(stage, higher, spare, round, bound - stage.jitter)
   bound
+}
+
+// The search for a busy spell with no blocking, in which every round counts in full. Blocking can
+// make the real spell far longer, and what's released during a message's tail outlasts its window.
+data PlainSpell { length: Int, steps_left: Int }
+
+// Goes on with the search, until the spell is known to end within this many rounds or not to.
+fn PlainSpell.ends_within(edit self, stage: Demand, higher: [Demand], rounds: Int) -> Bool {
+  while @steps_left > 0 and @length <= min(rounds * stage.period, max_window) {
+    @steps_left -= 1
+    needed = @length.ceil_div(stage.period) * stage.cost + interference(higher, @length)
+    if needed <= @length { return true }
+    @length = needed
+  }
+
+  false
+}
+
+// No shorter window has room for the first round. On a nearly full processor, the search would use
+// up its steps in creeping through a long blocking. `spare` was rounded down, by less than 1.
+fn least_window(stage: Demand, spare: Fraction) -> Int {
+  claim result >= 1
+
+  blocked = i128(stage.blocking) * whole / (spare + 1)
+  Int(min(blocked, max_window)) + stage.cost - stage.tail()
 }
 
 // Thousands of a quick stage's rounds can pile up behind one long preemption, and then finish in a

@@ -38,6 +38,9 @@ test "the largest jitter and the least spare time don't overflow" {
   hog = Demand(max_ticks, max_ticks - 1, jitter: max_window)
   found = bound(Demand(max_ticks, 1, jitter: max_window), [hog])
   expect found >= i128(max_window / max_ticks) * (max_ticks - 1) * max_ticks
+
+  blocked = Demand(max_ticks, 1, max_window, blocking: max_ticks, is_message: each(false, true))
+  expect bound(blocked, [hog]) >= found + i128(max_ticks) * max_ticks
 }
 
 test "blocking counts once in a busy spell, and lets more urgent rounds in" {
@@ -60,6 +63,15 @@ test "a message doesn't wait for what's released once it has begun" {
 
 test "Davis's example, in which a message's first round makes its second one slower" {
   expect bound(Demand(14, 4, is_message: true), [Demand(10, 4), Demand(14, 4)]) == 14
+}
+
+test "a long blocking doesn't use up the search on a nearly full processor" {
+  higher = [Demand(72_600, 117), Demand(2_100_000, 1_315_655), Demand(1070, 390)]
+  expect bound(Demand(25_900, 142, blocking: 460_000), higher) == 63_987_970
+  expect bound(Demand(25_900, 142, blocking: 460_000, is_message: true), higher) == 63_962_212
+
+  // The stage and its blocking get one tick in each thousand.
+  expect bound(Demand(5000, 1, blocking: 999_999_999), [Demand(1000, 999)]) == 1_000_000_000_000
 }
 
 // Plays the worst case tick by tick: every stage's first round comes at time 0, as late as it can,
