@@ -107,8 +107,7 @@ pub fn response_time(
   proved require leaves(stage, higher, spare)
   claim responds_within(stage, higher, result - stage.jitter)
 
-  var worst = 0, round = 0, window = least_window(stage, spare)
-  var spell = PlainSpell { length: stage.cost, steps_left }
+  var worst = 0, round = 0, window = least_window(stage, spare), spell: Int = stage.cost
   var surplus: i128 = 0
   for other in higher { surplus += other.surplus }
 
@@ -134,7 +133,7 @@ pub fn response_time(
     has_closed = if stage.blocking == 0 and stage.tail() == 0 {
       window + stage.jitter <= round * stage.period
     } else {
-      spell.ends_within(stage, higher, round)
+      plain_spell_ends(stage, higher, round, edit spell, edit steps_left)
     }
 
     if has_closed {
@@ -161,17 +160,21 @@ pub fn response_time(
   bound
 }
 
-// The search for a busy spell with no blocking, in which every round counts in full. Blocking can
-// make the real spell far longer, and what's released during a message's tail outlasts its window.
-data PlainSpell { length: Int, steps_left: Int }
-
-// Goes on with the search, until the spell is known to end within this many rounds or not to.
-fn PlainSpell.ends_within(edit self, stage: Demand, higher: [Demand], rounds: Int) -> Bool {
-  while @steps_left > 0 and @length <= min(rounds * stage.period, max_window) {
-    @steps_left -= 1
-    needed = @length.ceil_div(stage.period) * stage.cost + interference(higher, @length)
-    if needed <= @length { return true }
-    @length = needed
+// Whether a busy spell ends within this many rounds, if it has no blocking and each round counts in
+// full. Blocking can make the real spell far longer, and a message's window leaves out what's
+// released during its tail. `length` is how far the search for that spell has got.
+fn plain_spell_ends(
+  stage: Demand,
+  higher: [Demand],
+  rounds: Int,
+  edit length: Int,
+  edit steps_left: Int,
+) -> Bool {
+  while steps_left > 0 and length <= min(rounds * stage.period, max_window) {
+    steps_left -= 1
+    needed = length.ceil_div(stage.period) * stage.cost + interference(higher, length)
+    if needed <= length { return true }
+    length = needed
   }
 
   false
