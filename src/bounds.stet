@@ -2,10 +2,10 @@
 // Liu (1996). A chain's bound is its last stage's.
 part proofs/bounds
 
-import ./blocking { blocking_times }
+import ./blocking { blocking_times, covers_blocking }
 import ./gate { Policy }
 import ./load { Fraction, Load, whole }
-import ./plan { Plan }
+import ./plan { Plan, Task }
 import ./response {
   Demand, Jitter, Multiple, is_common_multiple, leaves, leaves_over, steady_work, max_steps,
   responds_within, response_time,
@@ -29,9 +29,14 @@ pub spec fn Demands.describe(self, plan: Plan) -> Bool {
   @ranked.size == plan.ranked.size
     and (every processor, indexes in plan.ranked { @ranked[processor].size == indexes.size })
     and every task in plan.tasks {
-      demand = @ranked[task.processor][task.priority]
-      demand.period == task.period and demand.cost == task.cost.worst
+      is_demand_of(plan, task, @ranked[task.processor][task.priority])
     }
+}
+
+pub spec fn is_demand_of(plan: Plan, task: Task, demand: Demand) -> Bool {
+  (demand.period == task.period and demand.cost == task.cost.worst)
+    and demand.is_message == (task.hold is :bus)
+    and covers_blocking(plan.tasks, task, demand.blocking)
 }
 
 pub spec fn Demands.justify(self, plan: Plan, policy: Policy, bounds: [i128?]) -> Bool {
@@ -315,6 +320,7 @@ fn Estimate.set_jitter(edit self, priority: Size, jitter: Jitter?) {
   claim every at, demand in @demands {
     earlier = (old @demands)[at]
     (demand.period == earlier.period and demand.cost == earlier.cost)
+      and (demand.blocking == earlier.blocking and demand.is_message == earlier.is_message)
       and demand.jitter
         == (if at == priority { jitter else earlier.jitter } else { earlier.jitter })
       and @is_stale[at] == (at >= priority or (old @is_stale)[at])

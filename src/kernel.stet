@@ -131,8 +131,25 @@ pub fn Kernel.running(self) -> Job? {
 // This stage's oldest round that isn't finished.
 pub fn Kernel.oldest(self, priority: Size) -> Job { Job { priority, round: @finished[priority] } }
 
+pub spec fn Kernel.is_same_but_for_locks(self, earlier: Kernel) -> Bool {
+  (@gates == earlier.gates and @finished == earlier.finished and @idle_at == earlier.idle_at)
+    and @ceilings == earlier.ceilings
+    and (@is_settled() == earlier.is_settled() and @next_timer() == earlier.next_timer())
+}
+
+pub spec fn Kernel.has_same_locks(self, earlier: Kernel) -> Bool {
+  @ceilings == earlier.ceilings and @holders == earlier.holders
+}
+
 // Gives the running job its stage's lock, unless it has it already. Returns whether it took it.
 pub fn Kernel.lock(edit self) -> Bool {
+  claim @is_same_but_for_locks(old self) and @running() == (old self).running()
+  claim @running() is some(job)
+    and result == not (old self).is_holding(job.priority)
+    and every priority in 0..@gates.size {
+      @is_holding(priority) == (priority == job.priority or (old self).is_holding(priority))
+    }
+
   job = @running() else panic("only a running job can take a lock")
   if @holders.last() == job.priority { return false }
   @holders.push(job.priority)
@@ -141,6 +158,12 @@ pub fn Kernel.lock(edit self) -> Bool {
 
 // Records that the running job has given up its lock, so that it may no longer be the one to run.
 pub fn Kernel.unlock(edit self) {
+  proved require @running() is some(job) and @is_holding(job.priority)
+  claim @is_same_but_for_locks(old self)
+  claim (old self).running() is some(job) and every priority in 0..@gates.size {
+    @is_holding(priority) == (priority != job.priority and (old self).is_holding(priority))
+  }
+
   _ = @holders.pop() else panic("only a lock that's held can be given up")
 }
 
@@ -164,7 +187,7 @@ pub fn Kernel.next_timer(self) -> Time? {
 // Records that this stage's next round has arrived.
 pub fn Kernel.hand_off(edit self, priority: Size) {
   claim @finished == old @finished and @idle_at == old @idle_at
-  claim @running() == (old self).running()
+  claim @running() == (old self).running() and @has_same_locks(old self)
   claim priority < @gates.size and @gates == (old @gates).with_item_at(priority, @gates[priority])
   claim @gates[priority].is_handed_one_more((old @gates)[priority])
 
@@ -178,7 +201,7 @@ pub fn Kernel.hand_off(edit self, priority: Size) {
 pub fn Kernel.finish(edit self, priority: Size, now: Time) {
   proved require @has_work(priority) and not @is_holding(priority)
   proved require every gate in @gates { gate.released_at() < now }
-  claim @gates == old @gates
+  claim @gates == old @gates and @has_same_locks(old self)
   claim @finished == (old @finished).with_item_at(priority, (old @finished)[priority] + 1)
 
   // The guards are told of an idle moment just when no released work is left.
@@ -200,7 +223,7 @@ pub fn Kernel.finish(edit self, priority: Size, now: Time) {
 
 // Releases one round that may go now, if there's any.
 pub inline fn Kernel.release_next(edit self, now: Time) -> Release? {
-  claim @finished == old @finished and @idle_at == old @idle_at
+  claim @finished == old @finished and @idle_at == old @idle_at and @has_same_locks(old self)
   claim if result is some(release) {
     priority = release.job.priority
     priority < @gates.size

@@ -42,20 +42,7 @@ pub type Plan {
   pub readonly ranked: List<List<Size>>,  // each processor's indexes into `tasks`, by priority
 }
   claim are_chains(@tasks)
-
-  // Each task is ranked on its processor at its priority, and nothing else is ranked.
-  claim every index, task in @tasks {
-    task.processor < @ranked.size
-      and task.priority < @ranked[task.processor].size
-      and @ranked[task.processor][task.priority] == index
-  }
-  claim every processor, indexes in @ranked {
-    every priority, index in indexes {
-      index < @tasks.size
-        and @tasks[index].processor == processor
-        and @tasks[index].priority == priority
-    }
-  }
+  claim are_ranked(@tasks, @ranked)
 
   // A smaller share is more urgent. Of two equal shares, the one that was declared first wins.
   claim every indexes in @ranked {
@@ -63,6 +50,30 @@ pub type Plan {
       every higher in 0..lower { goes_before(@tasks, indexes[higher], indexes[lower]) }
     }
   }
+
+  claim every task in @tasks { task.ceiling <= task.priority }
+  claim every task in @tasks { has_ceiling(@tasks, task) }
+
+pub spec fn share_a_lock(a: Task, b: Task) -> Bool {
+  a.processor == b.processor and is_same_lock(a.hold, b.hold)
+}
+
+spec fn is_same_lock(a: Hold, b: Hold) -> Bool {
+  a is :lock(first) and b is :lock(second) and first.lock == second.lock
+}
+
+// Nothing preempts a message. A lock's ceiling is the priority of its most urgent user.
+pub spec fn has_ceiling(tasks: [Task], task: Task) -> Bool {
+  opaque
+  match task.hold {
+    :nothing => task.ceiling == task.priority
+    :bus => task.ceiling == 0
+    :lock(_) => (any user in tasks { share_a_lock(user, task) and user.priority == task.ceiling })
+      and every user in tasks {
+        not share_a_lock(user, task) or user.priority >= task.ceiling
+      }
+  }
+}
 
 spec fn goes_before(tasks: [Task], a: Int, b: Int) -> Bool {
   tasks.get(a) is some(first)
@@ -94,7 +105,12 @@ spec fn is_declared(workload: Workload, task: Task) -> Bool {
     and task.is_last == (task.position == chain.stages.size - 1)
     and (task.offset == chain.offset and task.period == chain.period)
     and (task.cost == stage.cost and task.processor == stage.processor)
-    and task.hold == hold_of(workload, stage)
+    and workload.processors.get(stage.processor) is some(processor)
+    and match task.hold {
+      :nothing => not processor.is_bus and stage.lock_use is none
+      :bus => processor.is_bus
+      :lock(use) => not processor.is_bus and stage.lock_use == use
+    }
     and shares_of(chain).get(task.position) == task.share
 }
 
@@ -139,16 +155,62 @@ pub fn Plan.by_shares(take unranked: List<Task>, processor_count: Size) -> Plan 
     indexes.push(index)
   }
 
-  ceilings = ranked.map(indexes => ceilings_of(indexes.map(index => tasks[index].hold)))
-  for edit task in tasks { task.ceiling = ceilings[task.processor][task.priority] }
+  Plan { tasks: with_ceilings(tasks, ranked), ranked }
+}
 
-  Plan { tasks, ranked }
+fn with_ceilings(tasks: [Task], ranked: [List<Size>]) -> List<Task> {
+  proved require are_ranked(tasks, ranked)
+  claim result.size == tasks.size
+  claim every index, task in result { task == Task { ..tasks[index], ceiling: task.ceiling } }
+  claim every task in result { task.ceiling <= task.priority }
+  claim every task in result { has_ceiling(result, task) }
+
+  ceilings = ranked.map(indexes => ceilings_of(indexes.map(index => tasks[index].hold)))
+  tasks.map(task => Task { ..task, ceiling: ceilings[task.processor][task.priority] })
+}
+
+// Each task is ranked on its processor at its priority, and nothing else is ranked.
+spec fn are_ranked(tasks: [Task], ranked: [List<Size>]) -> Bool {
+  (every index, task in tasks {
+    task.processor < ranked.size
+      and task.priority < ranked[task.processor].size
+      and ranked[task.processor][task.priority] == index
+  })
+    and every processor, indexes in ranked {
+      every priority, index in indexes {
+        index < tasks.size
+          and tasks[index].processor == processor
+          and tasks[index].priority == priority
+      }
+    }
+}
+
+spec fn is_ceiling(holds: [Hold], priority: Int, ceiling: Int) -> Bool {
+  0 <= ceiling <= priority < holds.size and match holds[priority] {
+    :nothing => ceiling == priority
+    :bus => ceiling == 0
+    :lock(_) => is_same_lock(holds[ceiling], holds[priority])
+      and every higher in 0..ceiling { not is_same_lock(holds[higher], holds[priority]) }
+  }
 }
 
 // `holds` are those of one processor's stages, in order of priority.
 fn ceilings_of(holds: [Hold]) -> List<Size> {
+  claim result.size == holds.size
+  claim every priority, ceiling in result { is_ceiling(holds, priority, ceiling) }
+
   var ceilings = List<Size>(), first_users = Map<Size, Size>()
   for priority, hold in holds {
+    invariant ceilings.size == priority
+    invariant every done, ceiling in ceilings { is_ceiling(holds, done, ceiling) }
+    invariant every lock, first in first_users {
+      first < priority and holds[first] is :lock(use) and use.lock == lock
+    }
+
+    invariant every done in 0..priority {
+      if holds[done] is :lock(use) { first_users.get(use.lock) is some(first) and first <= done }
+    }
+
     ceilings.push(match hold {
       :nothing => priority
       :bus => 0

@@ -112,7 +112,7 @@ pub fn response_time(
   for other in higher { surplus += other.surplus }
 
   while steps_left > 0 and window <= max_window {
-    invariant round >= 0 and window >= 1
+    invariant round >= 0 and window >= 1 and spell >= 1
     invariant first_rounds_fit(stage, higher, round, worst - stage.jitter)
 
     steps_left -= 1
@@ -130,14 +130,21 @@ pub fn response_time(
 
     // No round is slower than the worst of those in a plain busy spell. For a stage that has no
     // blocking and no tail, the window is that spell.
-    has_closed = if stage.blocking == 0 and stage.tail() == 0 {
+    is_plain = stage.blocking == 0 and stage.tail() == 0
+    has_closed = if is_plain {
       window + stage.jitter <= round * stage.period
     } else {
       plain_spell_ends(stage, higher, round, edit spell, edit steps_left)
     }
 
     if has_closed {
-      proof window_closes(stage, higher, round, window, worst - stage.jitter)
+      proof window_closes(
+        stage,
+        higher,
+        round,
+        if is_plain { window } else { spell },
+        worst - stage.jitter,
+      )
       return worst
     }
 
@@ -170,6 +177,9 @@ fn plain_spell_ends(
   edit length: Int,
   edit steps_left: Int,
 ) -> Bool {
+  proved require length >= 1
+  claim length >= 1 and if result { is_plain_spell(stage, higher, rounds, length) }
+
   while steps_left > 0 and length <= min(rounds * stage.period, max_window) {
     steps_left -= 1
     needed = length.ceil_div(stage.period) * stage.cost + interference(higher, length)

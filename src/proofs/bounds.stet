@@ -61,7 +61,7 @@ spec fn are_consistent(plan: Plan, estimates: [Estimate], bounds: [i128?]) -> Bo
       estimate = estimates[task.processor]
       demand = estimate.demands[task.priority]
       has_spare = task.priority < estimate.spares.size
-      (demand.period == task.period and demand.cost == task.cost.worst)
+      is_demand_of(plan, task, demand)
         and (not has_spare or is_spread_within(plan, bounds, index, demand.jitter))
         and if bounds[index] is some(bound) and not estimate.is_stale[task.priority] {
           has_spare and bound >= earliest_release(plan, index) + estimate.responses[task.priority]

@@ -7,11 +7,19 @@ spec fn first_rounds_fit(stage: Demand, higher: [Demand], count: Int, delay: Int
 
 spec fn total_surplus(stages: [Demand]) -> Int { stages.sum(stage => stage.surplus) }
 
-proof fn window_closes(stage: Demand, higher: [Demand], count: Int, window: Int, delay: Int) {
-  require count > 0, first_rounds_fit(stage, higher, count, delay)
-  require 1 <= window <= count * stage.period, has_room(stage, higher, count - 1, window)
+// The window has room for all that's released in it, which is at most `rounds` of the stage's own.
+spec fn is_plain_spell(stage: Demand, higher: [Demand], rounds: Int, window: Int) -> Bool {
+  1 <= window <= rounds * stage.period
+    and window.ceil_div(stage.period) * stage.cost + most_work(higher, window) <= window
+}
+
+proof fn window_closes(stage: Demand, higher: [Demand], rounds: Int, window: Int, delay: Int) {
+  require first_rounds_fit(stage, higher, rounds, delay),
+    is_plain_spell(stage, higher, rounds, window)
   claim responds_within(stage, higher, delay)
 
+  count = window.ceil_div(stage.period)
+  prove 0 < count <= rounds
   jitter_adds_work(higher, window)
   prove every round in 0..Int.max_value() { fits_by(stage, higher, round, delay) } by {
     rounds_repeat(stage, higher, count, window, delay, round)
@@ -56,7 +64,7 @@ proof fn rounds_repeat(
 
   if round >= count {
     rounds_repeat(stage, higher, count, shift, delay, round - count)
-    prove every window in 1..(round - count) * stage.period + delay + 1 {
+    prove every window in 1..(round - count) * stage.period + delay - stage.tail() + 1 {
       if has_room(stage, higher, round - count, window) { fits_by(stage, higher, round, delay) }
     } by {
       work_splits(higher, window, shift)
@@ -67,8 +75,8 @@ proof fn rounds_repeat(
 proof fn later_rounds_fit(stage: Demand, higher: [Demand], spare: Int, count: Int, delay: Int) {
   require count >= 0, first_rounds_fit(stage, higher, count, delay)
   require spare > 0, leaves(stage, higher, spare)
-  require (count * stage.period + delay) * spare
-    >= ((count + 1) * stage.cost + total_surplus(higher)) * whole
+  require (count * stage.period + delay - stage.tail()) * spare
+    >= (stage.blocking + (count + 1) * stage.cost - stage.tail() + total_surplus(higher)) * whole
   claim responds_within(stage, higher, delay)
 
   prove every round in count..Int.max_value() { fits_by(stage, higher, round, delay) } by {
@@ -90,14 +98,14 @@ proof fn later_round_fits(
   round: Int,
 ) {
   require 0 <= count <= round, spare > 0, leaves_over(stage, higher, spare, span)
-  require (count * stage.period + delay) * spare
-    >= ((count + 1) * stage.cost + total_surplus(higher)) * whole
+  require (count * stage.period + delay - stage.tail()) * spare
+    >= (stage.blocking + (count + 1) * stage.cost - stage.tail() + total_surplus(higher)) * whole
   claim fits_by(stage, higher, round, delay)
 
   free = span - steady_work(higher, span)
-  first = count * stage.period + delay
-  work = (count + 1) * stage.cost + total_surplus(higher)
-  window = round * stage.period + delay
+  first = count * stage.period + delay - stage.tail()
+  work = stage.blocking + (count + 1) * stage.cost - stage.tail() + total_surplus(higher)
+  window = round * stage.period + delay - stage.tail()
   work_is_nearly_linear(higher, window, span)
   prove total_surplus(higher) >= 0
   multiplying_keeps_order(spare * span, whole * free, first)
