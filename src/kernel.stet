@@ -83,6 +83,13 @@ pub spec fn Kernel.rank(self, priority: Int) -> Int {
   if @is_holding(priority) { 2 * @ceilings[priority] } else { 2 * priority + 1 }
 }
 
+// At this rank, the stage is ahead of every other that has work.
+pub spec fn Kernel.leads(self, priority: Int, rank: Int) -> Bool {
+  every other in 0..@gates.size {
+    other == priority or not @has_work(other) or rank < @rank(other)
+  }
+}
+
 // `release_next` has returned none since the last finish or handoff.
 pub spec fn Kernel.is_settled(self) -> Bool { @due.size == 0 }
 
@@ -111,9 +118,7 @@ pub fn Kernel.running(self) -> Job? {
   claim if result is some(job) {
     @has_work(job.priority)
       and job.round == @finished[job.priority]
-      and every other in 0..@gates.size {
-        other == job.priority or not @has_work(other) or @rank(job.priority) < @rank(other)
-      }
+      and @leads(job.priority, @rank(job.priority))
   } else {
     every priority in 0..@gates.size { not @has_work(priority) }
   }

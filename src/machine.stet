@@ -7,8 +7,8 @@ import ./alarms { Alarms, off }
 import ./bounds { finish_bounds }
 import ./gate { Gate, Policy, Time }
 import ./kernel { Kernel, Release }
-import ./plan { Plan, Task }
-import ./rules { Activity, History, State, Tally, start_of }
+import ./plan { Plan, Task, has_ceiling, share_a_lock }
+import ./rules { Activity, History, State, Tally, rank, start_of }
 import ./timing { keeps_within }
 import ./workload { Cost, max_ticks }
 
@@ -40,6 +40,8 @@ type Processor {
   unlock_at: Time = off,  // when the running job gives up its lock or the bus
   is_touched: Bool = false,
 }
+
+fn Processor.next_change(self) -> Time { min(@unlock_at, @finish_at) }
 
 // Each task draws its costs from a stream of its own, in the order of its rounds, so that they
 // don't depend on how it's scheduled.
@@ -83,6 +85,8 @@ pub fn simulate<E>(
     // Between moments, every handoff has been made and every processor scheduled.
     invariant machine.agrees(plan) and machine.history.run == run
     invariant machine.has_handed_off() and machine.touched.size == 0
+    invariant machine.are_choices_fresh(plan)
+    invariant machine.have_all_begun() or machine.has_nothing_due()
 
     now = min(machine.starts.next_time(), machine.wakeups.next_time())
     if now == off {
@@ -99,7 +103,9 @@ pub fn simulate<E>(
 
     // Unlocks and finishes come before any release, so the processors' order makes no difference.
     while machine.wakeups.next_time() == now {
-      invariant machine.is_at(plan, run, now) and machine.has_handed_off()
+      invariant machine.is_at(plan, run, now)
+        and machine.has_handed_off()
+        and machine.have_all_begun()
 
       machine.wake_next(plan, now, observe)
     }
@@ -109,6 +115,7 @@ pub fn simulate<E>(
       invariant machine.is_at(plan, run, now)
         and machine.has_handed_off()
         and machine.has_no_finish_due()
+        and machine.have_all_begun()
 
       machine.start_next(plan, now, run.duration, observe)
     }
@@ -116,9 +123,11 @@ pub fn simulate<E>(
     while machine.touched.pop() is some(index) {
       invariant machine.is_at(plan, run, now)
         and machine.has_handed_off()
-        and machine.has_no_finish_due()
+        and machine.has_nothing_due()
+        and machine.are_choices_fresh(plan)
 
       prove machine.counts_agree(plan)
+      prove machine.locks_agree(plan)
       prove machine.are_scheduled(plan, index)
       machine.release_all(plan, index, now, observe)
       machine.switch(plan, index, now, observe)
@@ -181,13 +190,15 @@ fn unlocked_work(task: Task, cost: Int) -> Int { max(cost - task.hold_ticks(), 0
 
 fn Machine.new(plan: Plan, run: Run) -> Machine {
   claim result.agrees(plan) and result.history.run == run
-  claim result.has_handed_off() and result.touched.size == 0
+  claim result.has_handed_off() and result.touched.size == 0 and result.have_all_begun()
 
   var progress = List<Progress>(), first_tasks = List<Size>()
   for index, task in plan.tasks {
     invariant progress.size == index and are_first_tasks(plan, run, first_tasks, index)
     invariant every k, made in progress {
-      made.arrived == 0 and plan.tasks[k].cost.best <= made.work_left <= plan.tasks[k].cost.worst
+      made.arrived == 0
+        and plan.tasks[k].cost.best <= made.work_left <= plan.tasks[k].cost.worst
+        and made.unlocked_work == max(made.work_left - plan.tasks[k].hold_ticks(), 0)
     }
 
     var costs = random.stream(run.seed, index)
@@ -220,19 +231,36 @@ fn Machine.new(plan: Plan, run: Run) -> Machine {
 inline fn Machine.wake_next<E>(edit self, plan: Plan, now: Time, observe: fn(Event) fails E) {
   proved require @is_at(plan, @history.run, now)
     and @has_handed_off()
+    and @have_all_begun()
     and @wakeups.next_time() == now
-  claim if succeeds { @is_at(plan, old @history.run, now) and @has_handed_off() }
+  claim if succeeds {
+    @is_at(plan, old @history.run, now) and @has_handed_off() and @have_all_begun()
+  }
 
   index = @wakeups.next_alarm()
   @touch(index)
+  prove @counts_agree(plan)
+  prove @locks_agree(plan)
+  prove @are_scheduled(plan, -1)
   if @processors[index].unlock_at == now { @unlock(plan, index, now, observe) }
   if @processors[index].finish_at != now {
+    spec woken = self
     @wakeups.set(index, off)
+    prove @counts_agree(plan)
+    prove every k in 0..plan.tasks.size { @lock_agrees(plan, k) } by {
+      prove woken.lock_agrees(plan, k)
+    }
+
+    prove @locks_agree(plan)
+    prove @are_scheduled(plan, -1)
+    prove @starts_agree(plan)
     return
   }
 
   task = @finish(plan, index, now, observe)
   if not plan.tasks[task].is_last { @hand_off(plan, task + 1, now, observe) }
+  prove @kernels_agree(plan)
+  prove @starts_agree(plan)
 }
 
 // Has this processor's running job give up its lock or the bus.
@@ -243,14 +271,37 @@ inline fn Machine.unlock<E>(
   now: Time,
   observe: fn(Event) fails E,
 ) {
+  proved require @is_at(plan, @history.run, now) and @has_handed_off() and @have_all_begun()
+  proved require index < @processors.size
+    and @processors[index].is_touched
+    and @processors[index].unlock_at == now
+  claim if succeeds {
+    @is_at(plan, old @history.run, now)
+      and @has_handed_off()
+      and @have_all_begun()
+      and @processors[index].is_touched
+      and @processors[index].unlock_at == off
+  }
+
   edit processor = @processors[index]
   task = processor.running else panic("a processor with an unlock time is running a job")
+  prove (old self).lock_agrees(plan, task)
   processor.kernel.unlock()
   processor.unlock_at = off
   if plan.tasks[task].hold is :lock(_) {
     round = processor.kernel.oldest(plan.tasks[task].priority).round
     report(edit @history, Event { time: now, action: :unlock, task, round }, observe)
   }
+
+  prove @fits(plan)
+  prove @counts_agree(plan)
+  prove every k in 0..plan.tasks.size { @lock_agrees(plan, k) } by {
+    prove (old self).lock_agrees(plan, k)
+  }
+
+  prove @locks_agree(plan)
+  prove @are_scheduled(plan, -1)
+  prove @starts_agree(plan)
 }
 
 // Ends this processor's running job, and returns its task.
@@ -264,8 +315,10 @@ inline fn Machine.finish<E>(
   spec earlier = old @history.state
   proved require @is_at(plan, @history.run, now) and index < @processors.size
   proved require @processors[index].is_touched and @processors[index].finish_at == now
+  proved require @processors[index].unlock_at != now and @have_all_begun()
   claim if succeeds {
     @is_at(plan, old @history.run, now)
+      and @have_all_begun()
       and result < plan.tasks.size
       and every k, tally in @history.state.tasks {
         tally.arrived == earlier.tasks[k].arrived
@@ -277,6 +330,7 @@ inline fn Machine.finish<E>(
   edit processor = @processors[index]
   task = processor.running else panic("a processor with a finish time is running a job")
   job = processor.kernel.oldest(plan.tasks[task].priority)
+  prove (old self).lock_agrees(plan, task)
   prove every priority, gate in processor.kernel.gates {
     gate.released_at() < now and plan.tasks[plan.ranked[index][priority]].priority == priority
   }
@@ -307,8 +361,14 @@ inline fn Machine.finish<E>(
 
   prove @fits(plan)
   prove @counts_agree(plan)
+  prove every k in 0..plan.tasks.size { @lock_agrees(plan, k) } by {
+    prove (old self).lock_agrees(plan, k)
+  }
+
+  prove @locks_agree(plan)
   prove @are_scheduled(plan, -1)
   prove @starts_agree(plan)
+  prove @have_all_begun()
   if processor.kernel.running() is none {
     report(edit @history, Event { time: now, action: :idle, task, round: job.round }, observe)
   }
@@ -324,9 +384,14 @@ inline fn Machine.start_next<E>(
   observe: fn(Event) fails E,
 ) {
   proved require @is_at(plan, @history.run, now) and @has_handed_off() and @has_no_finish_due()
-  proved require @starts.next_time() == now and duration == @history.run.duration
+  proved require @starts.next_time() == now
+    and duration == @history.run.duration
+    and @have_all_begun()
   claim if succeeds {
-    @is_at(plan, old @history.run, now) and @has_handed_off() and @has_no_finish_due()
+    @is_at(plan, old @history.run, now)
+      and @has_handed_off()
+      and @has_no_finish_due()
+      and @have_all_begun()
   }
 
   alarm = @starts.next_alarm()
@@ -351,6 +416,7 @@ inline fn Machine.hand_off<E>(
 
   claim identical(@starts, old @starts) and @first_tasks == old @first_tasks
   claim if succeeds and (old self).has_no_finish_due() { @has_no_finish_due() }
+  claim if succeeds and (old self).have_all_begun() { @have_all_begun() }
 
   index = plan.tasks[task].processor
   @touch(index)
@@ -361,6 +427,12 @@ inline fn Machine.hand_off<E>(
   )
   @progress[task].arrived += 1
   @processors[index].kernel.hand_off(plan.tasks[task].priority)
+  prove @counts_agree(plan)
+  prove every k in 0..plan.tasks.size { @lock_agrees(plan, k) } by {
+    prove (old self).lock_agrees(plan, k)
+  }
+
+  prove @locks_agree(plan)
 }
 
 fn Machine.touch(edit self, index: Size) {
@@ -411,12 +483,15 @@ inline fn Machine.switch<E>(
     and index < @processors.size
     and @processors[index].has_released(now)
   claim if succeeds {
-    @is_at(plan, run, now) and @has_handed_off() and @has_no_finish_due()
+    @is_at(plan, run, now) and @has_handed_off() and @has_nothing_due() and @are_choices_fresh(plan)
   }
 
   edit processor = @processors[index]
   tasks = plan.ranked[index]
   if processor.kernel.running() is some(job) and processor.running != tasks[job.priority] {
+    proof choice_is_free(old self, plan, index, tasks[job.priority])
+    prove (old self).lock_agrees(plan, tasks[job.priority])
+    prove if processor.running is some(preempted) { (old self).lock_agrees(plan, preempted) }
     if processor.running is some(preempted) {
       @progress[preempted].work_left = processor.finish_at - now
     }
@@ -438,8 +513,16 @@ inline fn Machine.switch<E>(
   }
 
   processor.is_touched = false
-  @wakeups.set(
-    index,
-    min(min(processor.unlock_at, processor.finish_at), processor.kernel.next_timer() else off),
-  )
+  @wakeups.set(index, min(processor.next_change(), processor.kernel.next_timer() else off))
+  prove @fits(plan)
+  prove @counts_agree(plan)
+  prove every k in 0..plan.tasks.size { @lock_agrees(plan, k) } by {
+    prove (old self).lock_agrees(plan, k)
+  }
+
+  prove @locks_agree(plan)
+  prove @are_scheduled(plan, -1)
+  prove @starts_agree(plan)
+  prove @has_nothing_due()
+  prove @are_choices_fresh(plan)
 }

@@ -1,7 +1,7 @@
 // The rules of a run, in terms of its events alone. None of this is built. The machine is proved to
 // follow these rules, whatever costs it draws.
 import ./machine { Event, Run }
-import ./plan { Plan, Task }
+import ./plan { Plan, Task, share_a_lock }
 
 // How many of a task's rounds have reached each point.
 pub spec data Tally {
@@ -10,6 +10,7 @@ pub spec data Tally {
   finished: Int,
   spent: Int,        // how long the oldest unfinished round has had the processor
   released_at: Int,  // the time of the latest release, if there's been one
+  has_lock: Bool,    // the oldest unfinished round is between its `lock` and its `unlock`
 }
 
 // `idle_at` is the last time that a finish left the processor with no released work.
@@ -39,11 +40,45 @@ pub spec fn State.is_idle(self, plan: Plan, processor: Int) -> Bool {
   @is_clear(plan, processor, plan.ranked[processor].size)
 }
 
-pub spec fn State.is_most_urgent(self, plan: Plan, index: Int) -> Bool {
+// The oldest unfinished round has begun, and it's a message or hasn't used up its time with a lock.
+pub spec fn is_holding(task: Task, tally: Tally) -> Bool {
+  tally.spent > 0 and match task.hold {
+    :nothing => false
+    :bus => true
+    :lock(use) => tally.spent < use.ticks
+  }
+}
+
+// Tasks go in order of priority, except that a holder goes just ahead of the one at its ceiling.
+pub spec fn rank(task: Task, tally: Tally) -> Int {
+  if is_holding(task, tally) { 2 * task.ceiling } else { 2 * task.priority + 1 }
+}
+
+// This task has released work, and ranks ahead of every other on its processor that has.
+pub spec fn State.goes_first(self, plan: Plan, index: Int) -> Bool {
   require @fits(plan), 0 <= index < plan.tasks.size
 
   task = plan.tasks[index]
-  @tasks[index].has_work() and @is_clear(plan, task.processor, task.priority)
+  @tasks[index].has_work() and every other in plan.ranked[task.processor] {
+    other == index
+      or not @tasks[other].has_work()
+      or rank(task, @tasks[index]) < rank(plan.tasks[other], @tasks[other])
+  }
+}
+
+// No round has the lock that this task uses.
+pub spec fn State.is_lock_free(self, plan: Plan, task: Task) -> Bool {
+  require @fits(plan)
+
+  every other, tally in @tasks {
+    not (tally.has_lock and share_a_lock(plan.tasks[other], task))
+  }
+}
+
+// This task may take over from what's running, which is never a message.
+spec fn may_replace(plan: Plan, activity: Activity, index: Int) -> Bool {
+  running = activity.running else return true
+  running != index and plan.tasks.get(running) is some(task) and task.hold is not :bus
 }
 
 // A release at `time` would be under a period after the one before, with no idle moment between.
@@ -63,6 +98,7 @@ pub spec fn State.allows(self, plan: Plan, run: Run, event: Event) -> Bool {
   activity = @processors[task.processor]
   is_waiting = event.round == tally.released < tally.arrived
   is_oldest = event.round == tally.finished < tally.released
+  is_running = is_oldest and activity.running == event.task
   match event.action {
     :arrive => event.round == tally.arrived
       and if task.position == 0 {
@@ -72,11 +108,11 @@ pub spec fn State.allows(self, plan: Plan, run: Run, event: Event) -> Bool {
       }
     :release => is_waiting and not is_early(task, tally, activity, @now)
     :bunch => is_waiting and is_early(task, tally, activity, @now) and run.policy == :immediate
-    :run => is_oldest and @is_most_urgent(plan, event.task)
-    :lock | :unlock => is_oldest and activity.running == event.task
-    :finish => is_oldest
-      and activity.running == event.task
-      and task.cost.best <= tally.spent <= task.cost.worst
+    :run => is_oldest and @goes_first(plan, event.task) and may_replace(plan, activity, event.task)
+    :lock => is_running and task.hold is :lock(_) and tally.spent == 0 and @is_lock_free(plan, task)
+    :unlock => is_running and tally.has_lock and tally.spent > 0
+    :finish =>
+      is_running and not tally.has_lock and task.cost.best <= tally.spent <= task.cost.worst
     :idle => activity.idle_at == @now and @is_idle(plan, task.processor)
   }
 }
@@ -92,12 +128,14 @@ pub spec fn State.after(self, plan: Plan, event: Event) -> State {
     :release | :bunch =>
       @with_tally(event.task, Tally { ..tally, released: tally.released + 1, released_at: @now })
     :run => @with_activity(processor, Activity { ..activity, running: event.task })
+    :lock => @with_tally(event.task, Tally { ..tally, has_lock: true })
+    :unlock => @with_tally(event.task, Tally { ..tally, has_lock: false })
     :finish => {
       next = @with_tally(event.task, Tally { ..tally, finished: tally.finished + 1, spent: 0 })
       idle_at = if next.is_idle(plan, processor) { @now } else { activity.idle_at }
       next.with_activity(processor, Activity { running: none, idle_at })
     }
-    :lock | :unlock | :idle => self
+    :idle => self
   }
 }
 
@@ -121,6 +159,7 @@ pub spec fn State.may_wait(self, plan: Plan, run: Run, until: Int) -> Bool {
   until > @now
     and (every index in 0..plan.tasks.size { @has_no_arrival_due(plan, run, index, until) })
     and (every index in 0..plan.tasks.size { @has_no_release_due(plan, run, index, until) })
+    and (every index in 0..plan.tasks.size { @has_no_lock_due(plan, index, until) })
     and (every index, tally in @tasks { tally.spent < plan.tasks[index].cost.worst })
     and every processor in 0..plan.ranked.size { @has_no_switch_due(plan, processor, until) }
 }
@@ -148,14 +187,26 @@ pub spec fn State.has_no_release_due(self, plan: Plan, run: Run, index: Int, unt
       and activity.running is not none)
 }
 
-// A processor runs its most urgent released round, for no longer than its worst cost.
+// A round has its lock from when it first runs, until it has run for the declared time or finishes.
+pub spec fn State.has_no_lock_due(self, plan: Plan, index: Int, until: Int) -> Bool {
+  require @fits(plan), 0 <= index < plan.tasks.size
+
+  task = plan.tasks[index]
+  tally = @tasks[index]
+  :lock(use) = task.hold else return true
+  is_running = @processors[task.processor].running == index
+  tally.has_lock == ((is_running or tally.spent > 0) and tally.spent < use.ticks)
+    and not (tally.has_lock and is_running and tally.spent + (until - @now) > use.ticks)
+}
+
+// A processor runs the released round that goes first, for no longer than its worst cost.
 pub spec fn State.has_no_switch_due(self, plan: Plan, processor: Int, until: Int) -> Bool {
   require @fits(plan), 0 <= processor < plan.ranked.size
 
   index = @processors[processor].running else return @is_idle(plan, processor)
   0 <= index < plan.tasks.size
     and plan.tasks[index].processor == processor
-    and @is_most_urgent(plan, index)
+    and @goes_first(plan, index)
     and @tasks[index].spent + (until - @now) <= plan.tasks[index].cost.worst
 }
 
@@ -182,6 +233,7 @@ pub spec fn first_state(plan: Plan) -> State {
       finished: 0,
       spent: 0,
       released_at: 0,
+      has_lock: false,
     }),
     processors: plan.ranked.map(_ => Activity { running: none, idle_at: 0 }),
   }

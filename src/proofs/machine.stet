@@ -8,17 +8,20 @@ spec fn Machine.is_at(self, plan: Plan, run: Run, now: Int) -> Bool {
 // This processor is being scheduled, after all of this moment's finishes.
 spec fn Machine.is_scheduling(self, plan: Plan, run: Run, now: Int, index: Int) -> Bool {
   @counts_agree(plan)
+    and @locks_agree(plan)
     and (@history.run == run and @history.state.now == now)
     and @starts_agree(plan)
     and @are_scheduled(plan, index)
     and @has_handed_off()
-    and @has_no_finish_due()
+    and @has_nothing_due()
+    and @are_choices_fresh(plan)
+    and has_begun(@history.state, index)
 }
 
 spec fn Machine.agrees(self, plan: Plan) -> Bool { @kernels_agree(plan) and @starts_agree(plan) }
 
 spec fn Machine.kernels_agree(self, plan: Plan) -> Bool {
-  @counts_agree(plan) and @are_scheduled(plan, -1)
+  @counts_agree(plan) and @locks_agree(plan) and @are_scheduled(plan, -1)
 }
 
 spec fn Machine.fits(self, plan: Plan) -> Bool {
@@ -32,6 +35,17 @@ spec fn Machine.fits(self, plan: Plan) -> Bool {
     }
 }
 
+spec fn Machine.work_left(self, plan: Plan, index: Int) -> Int {
+  require @fits(plan), 0 <= index < plan.tasks.size
+
+  processor = @processors[plan.tasks[index].processor]
+  if processor.running == index {
+    processor.finish_at - @history.state.now
+  } else {
+    @progress[index].work_left
+  }
+}
+
 spec fn Machine.counts_agree(self, plan: Plan) -> Bool {
   state = @history.state
   @fits(plan)
@@ -41,12 +55,6 @@ spec fn Machine.counts_agree(self, plan: Plan) -> Bool {
       processor = @processors[task.processor]
       gate = processor.kernel.gates[task.priority]
       tally = state.tasks[index]
-      work_left = if processor.running == index {
-        processor.finish_at - state.now
-      } else {
-        @progress[index].work_left
-      }
-
       (gate.policy == @history.run.policy and gate.period == task.period)
         and (tally.arrived == gate.handed_off and tally.arrived == @progress[index].arrived)
         and tally.released == gate.released
@@ -55,7 +63,7 @@ spec fn Machine.counts_agree(self, plan: Plan) -> Bool {
         and gate.released_at() <= state.now
         and gate.released_at() < processor.finish_at
         and @progress[index].work_left >= 1
-        and task.cost.best <= tally.spent + work_left <= task.cost.worst
+        and task.cost.best <= tally.spent + @work_left(plan, index) <= task.cost.worst
     })
     and every index, processor in @processors {
       activity = state.processors[index]
@@ -73,14 +81,80 @@ spec fn Machine.counts_agree(self, plan: Plan) -> Bool {
     }
 }
 
+// A kernel has a round as a holder from when it first runs until its hold ends.
+spec fn Machine.lock_agrees(self, plan: Plan, index: Int) -> Bool {
+  require @fits(plan), 0 <= index < plan.tasks.size
+
+  task = plan.tasks[index]
+  processor = @processors[task.processor]
+  tally = @history.state.tasks[index]
+  work_left = @work_left(plan, index)
+  unlocked_work = @progress[index].unlocked_work
+  is_holder = processor.kernel.is_holding(task.priority)
+  processor.kernel.ceilings[task.priority] == task.ceiling
+    and tally.spent >= 0
+    and unlocked_work == max(tally.spent + work_left - task.hold_ticks(), 0)
+    and tally.has_lock == (is_holder and task.hold is :lock(_))
+    and if processor.running != index {
+      is_holder == (tally.spent > 0 and work_left > unlocked_work)
+    } else if is_holder {
+      processor.unlock_at == processor.finish_at - unlocked_work and task.hold is not :nothing
+    } else {
+      processor.unlock_at == off and work_left <= unlocked_work
+    }
+}
+
+spec fn Machine.locks_agree(self, plan: Plan) -> Bool {
+  @fits(plan)
+    and (every index in 0..plan.tasks.size { @lock_agrees(plan, index) })
+    and every processor in @processors {
+      processor.unlock_at >= @history.state.now
+        and (processor.running is not none or processor.unlock_at == off)
+    }
+}
+
+// Whatever this processor is running has had at least a tick.
+spec fn has_begun(state: State, processor: Int) -> Bool {
+  state.processors.get(processor) is some(activity)
+    and if activity.running is some(index) {
+      state.tasks.get(index) is some(tally) and tally.spent > 0
+    }
+}
+
+spec fn Machine.have_all_begun(self) -> Bool {
+  every index in 0..@processors.size { has_begun(@history.state, index) }
+}
+
+// A round that has yet to have a tick was chosen at its own priority, after its processor's last
+// change. So no release is kept waiting by a hold that was taken at the same moment.
+spec fn Machine.are_choices_fresh(self, plan: Plan) -> Bool {
+  @fits(plan) and every index, processor in @processors {
+    has_begun(@history.state, index)
+      or (not processor.is_touched
+        and processor.kernel.running() is some(job)
+        and processor.kernel.leads(job.priority, 2 * job.priority + 1))
+  }
+}
+
+// Only a touched processor other than `skipped` is listed, and just once.
+spec fn Machine.are_listed_once(self, skipped: Int) -> Bool {
+  (every entry in @touched {
+    entry != skipped and entry < @processors.size and @processors[entry].is_touched
+  })
+    and every later in 0..@touched.size {
+      every earlier in 0..later { @touched[earlier] != @touched[later] }
+    }
+}
+
 // Each processor but `skipped` is listed to be scheduled, or else has been since it last changed.
 spec fn Machine.are_scheduled(self, plan: Plan, skipped: Int) -> Bool {
-  @fits(plan) and every index, processor in @processors {
+  @fits(plan) and @are_listed_once(skipped) and every index, processor in @processors {
     kernel = processor.kernel
     wakeup = @wakeups.times()[index]
     index == skipped
-      or ((processor.finish_at != @history.state.now or wakeup == @history.state.now)
+      or ((processor.next_change() != @history.state.now or wakeup == @history.state.now)
         and (processor.running is none
+          or (processor.is_touched and processor.unlock_at == off)
           or (kernel.running() is some(job)
             and processor.running == plan.ranked[index][job.priority]))
         and if processor.is_touched {
@@ -88,7 +162,7 @@ spec fn Machine.are_scheduled(self, plan: Plan, skipped: Int) -> Bool {
         } else {
           kernel.is_settled()
             and (processor.running is not none or kernel.running() is none)
-            and wakeup <= min(processor.finish_at, kernel.next_timer() else off)
+            and wakeup <= min(processor.next_change(), kernel.next_timer() else off)
         })
   }
 }
@@ -131,7 +205,12 @@ spec fn Machine.has_handed_off(self) -> Bool {
 }
 
 spec fn Machine.has_no_finish_due(self) -> Bool {
-  every processor in @processors { processor.finish_at > @history.state.now }
+  (every processor in @processors { processor.next_change() > @history.state.now })
+    and every time in @wakeups.times() { time > @history.state.now }
+}
+
+spec fn Machine.has_nothing_due(self) -> Bool {
+  @has_no_finish_due() and every time in @starts.times() { time > @history.state.now }
 }
 
 spec fn Processor.has_released(self, now: Int) -> Bool {
@@ -140,9 +219,111 @@ spec fn Processor.has_released(self, now: Int) -> Bool {
 
 proof fn nothing_is_due(machine: Machine, plan: Plan, until: Int) {
   require machine.agrees(plan), machine.has_handed_off(), machine.touched.size == 0
+  require machine.are_choices_fresh(plan)
   require until <= machine.starts.next_time(), until <= machine.wakeups.next_time()
   claim if until > machine.history.state.now {
     machine.history.state.may_wait(plan, machine.history.run, until)
+  }
+
+  state = machine.history.state
+  if until > state.now {
+    prove every processor in machine.processors { processor.next_change() >= until }
+    prove every index in 0..plan.tasks.size {
+      state.has_no_arrival_due(plan, machine.history.run, index, until)
+    }
+
+    prove every index in 0..plan.tasks.size {
+      state.has_no_release_due(plan, machine.history.run, index, until)
+    }
+
+    prove every index in 0..plan.tasks.size { state.has_no_lock_due(plan, index, until) } by {
+      prove machine.lock_agrees(plan, index)
+    }
+
+    prove every index in 0..plan.ranked.size { state.has_no_switch_due(plan, index, until) } by {
+      choice_goes_first(machine, plan, index)
+    }
+  }
+}
+
+// A kernel ranks a stage as the rules do, unless it has only just been chosen.
+proof fn ranks_agree(machine: Machine, plan: Plan, index: Int) {
+  require machine.counts_agree(plan), machine.locks_agree(plan), 0 <= index < plan.tasks.size
+
+  spec task = plan.tasks[index]
+  spec processor = machine.processors[task.processor]
+  spec tally = machine.history.state.tasks[index]
+
+  require processor.next_change() > machine.history.state.now
+
+  claim processor.kernel.has_work(task.priority) == tally.has_work()
+  claim rank(task, tally)
+    == if processor.running == index and tally.spent == 0 {
+      2 * task.priority + 1
+    } else {
+      processor.kernel.rank(task.priority)
+    }
+
+  prove machine.lock_agrees(plan, index)
+}
+
+proof fn choice_goes_first(machine: Machine, plan: Plan, index: Int) {
+  require machine.counts_agree(plan), machine.locks_agree(plan), 0 <= index < plan.ranked.size
+
+  spec processor = machine.processors[index]
+  spec state = machine.history.state
+
+  require processor.next_change() > state.now
+  require has_begun(state, index)
+    or (processor.kernel.running() is some(job)
+      and processor.running == plan.ranked[index][job.priority]
+      and processor.kernel.leads(job.priority, 2 * job.priority + 1))
+
+  claim if processor.kernel.running() is some(job) {
+    state.goes_first(plan, plan.ranked[index][job.priority])
+  } else {
+    state.is_idle(plan, index)
+  }
+
+  prove every priority, task in plan.ranked[index] {
+    processor.kernel.has_work(priority) == state.tasks[task].has_work()
+      and rank(plan.tasks[task], state.tasks[task])
+        == if processor.running == task and state.tasks[task].spent == 0 {
+          2 * priority + 1
+        } else {
+          processor.kernel.rank(priority)
+        }
+  } by {
+    ranks_agree(machine, plan, task)
+  }
+}
+
+// A message keeps the bus, and a kernel chooses no round whose lock another one has.
+proof fn choice_is_free(machine: Machine, plan: Plan, index: Int, task: Int) {
+  require machine.counts_agree(plan), machine.locks_agree(plan), 0 <= index < plan.ranked.size
+
+  spec processor = machine.processors[index]
+  spec state = machine.history.state
+
+  require processor.next_change() > state.now, has_begun(state, index)
+  require processor.kernel.running() is some(job) and task == plan.ranked[index][job.priority]
+
+  claim state.goes_first(plan, task)
+  claim if processor.running is some(running) and running != task {
+    plan.tasks[running].hold is not :bus
+  }
+
+  claim state.tasks[task].spent > 0 or state.is_lock_free(plan, plan.tasks[task])
+
+  choice_goes_first(machine, plan, index)
+  if processor.running is some(running) { prove has_ceiling(plan.tasks, plan.tasks[running]) }
+  if state.tasks[task].spent == 0 {
+    prove every other, tally in state.tasks {
+      not (tally.has_lock and share_a_lock(plan.tasks[other], plan.tasks[task]))
+    } by {
+      prove machine.lock_agrees(plan, other) and machine.lock_agrees(plan, task)
+      prove has_ceiling(plan.tasks, plan.tasks[other])
+    }
   }
 }
 
@@ -154,6 +335,15 @@ proof fn waiting_agrees(machine: Machine, plan: Plan, until: Int) {
 
   spec next = Machine { ..machine, history: proof_only(machine.history.at(until)) }
   claim next.is_at(plan, machine.history.run, until) and next.has_handed_off()
+  claim if machine.have_all_begun() or machine.has_nothing_due() { next.have_all_begun() }
+
+  prove next.counts_agree(plan)
+  prove every index in 0..plan.tasks.size { next.lock_agrees(plan, index) } by {
+    prove machine.lock_agrees(plan, index)
+  }
+
+  prove next.locks_agree(plan)
+  prove next.are_scheduled(plan, -1)
 }
 
 proof fn nothing_is_left(machine: Machine, plan: Plan, index: Int) {

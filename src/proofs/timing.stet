@@ -128,8 +128,38 @@ spec fn Analysis.higher(self, index: Int) -> [Demand] {
   @demands.ranked[@plan.tasks[index].processor][..@plan.tasks[index].priority]
 }
 
-// Since `start`, the processor has worked only on this task and those above it. At each length that
-// the window has had, the task had been given all that those could have left it.
+spec fn Analysis.blocking(self, index: Int) -> Int {
+  require 0 <= index < @plan.tasks.size
+
+  @demands.ranked[@plan.tasks[index].processor][@plan.tasks[index].priority].blocking
+}
+
+// What's left of a task's blocking, after the time since `start` that went to less urgent work.
+spec fn blocking_left(analysis: Analysis, start: State, state: State, index: Int) -> Int {
+  require analysis.has(start, index), analysis.has(state, index)
+
+  task = analysis.plan.tasks[index]
+  analysis.blocking(index)
+    + all_served(analysis, start, state, task.processor, task.priority + 1)
+    - (state.now - start.now)
+}
+
+// At each length that the window had until `ago`, the task had been given all that its blocking and
+// those above it could have left it. Since then, it has had the processor.
+spec fn got_the_rest(analysis: Analysis, start: State, state: State, index: Int, ago: Int) -> Bool {
+  require analysis.has(start, index), analysis.has(state, index)
+
+  every length in 1..state.now - start.now - ago + 1 {
+    length
+      <= analysis.blocking(index)
+        + served(analysis, start, state, index)
+        - ago
+        + most_work(analysis.higher(index), length)
+  }
+}
+
+// Since `start`, the processor has worked only on this task, those above it and its blocking. A
+// message got the rest up to when it began, too.
 spec fn is_in_window(analysis: Analysis, start: State, state: State, index: Int) -> Bool {
   require analysis.has(state, index)
 
@@ -140,12 +170,11 @@ spec fn is_in_window(analysis: Analysis, start: State, state: State, index: Int)
     and (every priority in 0..task.priority + 1 {
       is_spaced(analysis, start, state, analysis.plan.ranked[task.processor][priority])
     })
-    and state.now - start.now
-      <= all_served(analysis, start, state, task.processor, task.priority + 1)
+    and is_free_within(analysis.plan, state, index, blocking_left(analysis, start, state, index))
     and if analysis.bounds[index] is not none {
-      every length in 1..state.now - start.now + 1 {
-        length <= served(analysis, start, state, index) + most_work(analysis.higher(index), length)
-      }
+      got_the_rest(analysis, start, state, index, 0)
+        and (task.hold is not :bus
+          or got_the_rest(analysis, start, state, index, state.tasks[index].spent))
     }
 }
 
@@ -185,6 +214,7 @@ proof fn stays_on_time(analysis: Analysis, steps: [Step], state: State) {
     prove replay(analysis.plan, analysis.run, done) is not none
     if replay(analysis.plan, analysis.run, done) is some(earlier) {
       stays_on_time(analysis, done, earlier)
+      holds_stay_nested(analysis.plan, analysis.run, done, earlier)
       if steps[steps.size - 1] is :happen(event) {
         event_is_on_time(analysis, earlier, event, state)
         prove every index in 0..analysis.plan.tasks.size {
@@ -291,6 +321,7 @@ proof fn event_is_on_time(analysis: Analysis, state: State, event: Event, next: 
 
 spec fn is_wait(analysis: Analysis, state: State, next: State) -> Bool {
   is_on_time(analysis, state)
+    and has_nested_holds(analysis.plan, state)
     and state.may_wait(analysis.plan, analysis.run, next.now)
     and next == state.at(analysis.plan, next.now)
 }
@@ -329,6 +360,9 @@ proof fn window_opens(analysis: Analysis, state: State, index: Int) {
   prove every count in 0..task.priority + 2 {
     all_served(analysis, state, state, task.processor, count) >= 0
   }
+
+  prove covers_blocking(analysis.plan.tasks, task, analysis.blocking(index))
+  prove is_free_within(analysis.plan, state, index, blocking_left(analysis, state, state, index))
 }
 
 // No task's time goes down, and the one at priority `gainer` gains `gain`.
@@ -389,6 +423,13 @@ proof fn event_keeps_window(
     other = analysis.plan.ranked[task.processor][priority]
     prove is_spaced(analysis, start, state, other) and is_orderly(analysis, start, other)
   }
+
+  prove every other, tally in next.tasks {
+    tally.spent == 0 or tally.spent == state.tasks[other].spent
+  }
+
+  prove is_free_within(analysis.plan, next, index, blocking_left(analysis, start, next, index))
+  if analysis.bounds[index] is not none { prove got_the_rest(analysis, start, next, index, 0) }
 }
 
 // A more urgent task has had no more time than the analysis allows it in a window of this length.
@@ -468,7 +509,7 @@ proof fn rivals_are_limited(
   }
 }
 
-// While the window is open, all of the time goes to this task and those above it.
+// While the window is open, all of the time goes to this task, those above it and its blocking.
 proof fn wait_is_served(analysis: Analysis, start: State, state: State, next: State, index: Int) {
   spec task = analysis.plan.tasks[index]
 
@@ -477,13 +518,20 @@ proof fn wait_is_served(analysis: Analysis, start: State, state: State, next: St
     is_in_window(analysis, start, state, index)
   require not is_quiet(analysis, state, index)
 
-  claim next.now - start.now <= all_served(analysis, start, next, task.processor, task.priority + 1)
+  claim is_free_within(analysis.plan, next, index, blocking_left(analysis, start, next, index))
 
+  wait_uses_up_hold(
+    analysis.plan,
+    analysis.run,
+    state,
+    next,
+    index,
+    blocking_left(analysis, start, state, index),
+  )
   prove state.has_no_switch_due(analysis.plan, task.processor, next.now)
   prove state.processors[task.processor].running is not none
   if state.processors[task.processor].running is some(running) {
     gainer = analysis.plan.tasks[running].priority
-    prove gainer <= task.priority
     served_grows(
       analysis,
       start,
@@ -521,15 +569,29 @@ proof fn wait_keeps_window(
 
   if analysis.bounds[index] is not none {
     prove every length in state.now - start.now + 1..next.now - start.now + 1 {
-      length <= served(analysis, start, next, index) + most_work(analysis.higher(index), length)
+      length
+        <= analysis.blocking(index)
+          + served(analysis, start, next, index)
+          + most_work(analysis.higher(index), length)
     } by {
       rivals_are_limited(analysis, start, state, next, index, task.priority, length)
+    }
+
+    prove got_the_rest(analysis, start, next, index, 0)
+    if task.hold is :bus {
+      prove is_orderly(analysis, state, index) and has_ceiling(analysis.plan.tasks, task)
+      prove state.has_no_switch_due(analysis.plan, task.processor, next.now)
+      prove analysis.plan.ranked[task.processor][task.priority] == index
+      prove state.tasks[index].spent == 0 or state.processors[task.processor].running == index
+      prove got_the_rest(analysis, start, next, index, next.tasks[index].spent) by {
+        cases state.processors[task.processor].running == index
+      }
     }
   }
 }
 
 // The analysis found a window with room for the oldest unfinished round, and time can't pass its
-// end.
+// end by more than that round's tail.
 proof fn window_ends_in_time(
   analysis: Analysis,
   start: State,
@@ -558,11 +620,24 @@ proof fn window_ends_in_time(
     prove fits_by(demand, analysis.higher(index), round, bound - latest)
     wait_is_served(analysis, start, state, next, index)
     wait_is_orderly(analysis, state, next, index)
-    prove every window in 1..round * task.period + bound - latest + 1 {
-      if has_room(demand, analysis.higher(index), round, window) { next.now <= start.now + window }
+    wait_keeps_window(analysis, start, state, next, index)
+    prove demand.period == task.period
+      and demand.cost == task.cost.worst
+      and demand.is_message == (task.hold is :bus)
+    prove served(analysis, start, state, index) == round * demand.cost + state.tasks[index].spent
+    prove served(analysis, start, next, index) == round * demand.cost + next.tasks[index].spent
+    prove every window in 1..round * task.period + bound - latest - demand.tail() + 1 {
+      if has_room(demand, analysis.higher(index), round, window) {
+        next.now <= start.now + window + demand.tail()
+      }
     } by {
-      prove window > state.now - start.now
-      rivals_are_limited(analysis, start, state, next, index, task.priority, window)
+      if task.hold is :bus {
+        prove got_the_rest(analysis, start, next, index, next.tasks[index].spent)
+        prove window > next.now - start.now - next.tasks[index].spent
+      } else {
+        prove window > state.now - start.now
+        rivals_are_limited(analysis, start, state, next, index, task.priority, window)
+      }
     }
   }
 }
