@@ -4,12 +4,13 @@ part proofs/machine
 
 import random
 import ./alarms { Alarms, off }
+import ./blocking { blocking_times }
 import ./bounds { finish_bounds }
 import ./gate { Gate, Policy, Time }
 import ./kernel { Kernel, Release }
 import ./plan { Plan, Task, has_ceiling, share_a_lock }
 import ./rules { Activity, History, State, Tally, rank, start_of }
-import ./timing { keeps_within }
+import ./timing { is_blocked_within, keeps_within }
 import ./workload { Cost, max_ticks }
 
 // Rounds start before time `duration`, and the run goes on until they have all finished.
@@ -76,6 +77,11 @@ pub fn simulate<E>(
   // No round finishes later than the bound that's calculated for it.
   claim if succeeds and finish_bounds(plan, run.policy) returns bounds {
     keeps_within(result, bounds)
+  }
+
+  // No round waits for less urgent work for longer than the blocking that's calculated for it.
+  claim if succeeds and blocking_times(plan) returns blocking {
+    is_blocked_within(result, blocking)
   }
 
   if not fits_clock(plan, run.duration) { fail TooLong {} }

@@ -1,4 +1,3 @@
-import ./blocking { blocking_times }
 import ./model
 import ./parse { parse }
 import ./samples

@@ -133,3 +133,48 @@ proof fn wait_uses_up_hold(
     }
   }
 }
+
+proof fn round_is_blocked_within(
+  plan: Plan,
+  run: Run,
+  steps: [Step],
+  state: State,
+  index: Int,
+  round: Int,
+  blocking: Int,
+) {
+  require replay(plan, run, steps) == state, 0 <= index < plan.tasks.size
+  require covers_blocking(plan.tasks, plan.tasks[index], blocking)
+  decreases steps.size
+
+  spec blocked = time_blocked(plan, run, steps, index, round)
+  claim blocked <= blocking
+  claim if round >= state.tasks[index].released { blocked == 0 }
+  claim if round >= state.tasks[index].finished {
+    is_free_within(plan, state, index, blocking - blocked)
+  }
+
+  if steps.last() is some(step) {
+    done = steps[..steps.size - 1]
+    prove replay(plan, run, done) is not none
+    if replay(plan, run, done) is some(earlier) {
+      round_is_blocked_within(plan, run, done, earlier, index, round, blocking)
+      holds_stay_nested(plan, run, done, earlier)
+      if step is :happen(event) {
+        event_keeps_holds(plan, run, earlier, event, state)
+        prove state.tasks[index].finished >= earlier.tasks[index].finished
+          and state.tasks[index].released >= earlier.tasks[index].released
+      } else if earlier.tasks[index].finished <= round < earlier.tasks[index].released {
+        prove plan.ranked[plan.tasks[index].processor][plan.tasks[index].priority] == index
+        wait_uses_up_hold(
+          plan,
+          run,
+          earlier,
+          state,
+          index,
+          blocking - time_blocked(plan, run, done, index, round),
+        )
+      }
+    }
+  }
+}
