@@ -53,8 +53,6 @@ fn blocking_among(ranked: [Task]) -> List<Ticks> {
 
   var times = List<Ticks>.filled(ranked.size, 0), obstacles = Heap<Obstacle>()
   for priority, task in reverse ranked {
-    invariant times.size == ranked.size and every later in 0..priority { times[later] == 0 }
-    invariant every done in priority..ranked.size { is_blocking(ranked, ranked[done], times[done]) }
     invariant is_heap(obstacles.items(), is_longer)
       and are_obstacles(ranked, priority, obstacles.items())
 

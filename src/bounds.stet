@@ -227,8 +227,9 @@ fn immediate_bounds(plan: Plan, effort: Size) -> List<i128?> {
 
   var is_settled = false, effort_left: Int = effort
   while not is_settled {
-    // A pass that raises no jitter leaves no bound stale.
     invariant are_consistent(plan, estimates, bounds)
+
+    // A pass that raises no jitter leaves no bound stale.
     invariant if is_settled { are_fresh(plan, estimates, bounds, plan.tasks.size) }
 
     is_settled = true

@@ -88,10 +88,12 @@ pub fn simulate<E>(
 
   var machine = Machine(plan, run)
   loop {
-    // Between moments, every handoff has been made and every processor scheduled.
     invariant machine.agrees(plan) and machine.history.run == run
+
+    // Between moments, every handoff has been made and every processor scheduled.
     invariant machine.has_handed_off() and machine.touched.size == 0
-    invariant machine.are_choices_fresh(plan)
+
+    // No moment comes twice, so a round that's chosen gets a tick before the next release.
     invariant machine.have_all_begun() or machine.has_nothing_due()
 
     now = min(machine.starts.next_time(), machine.wakeups.next_time())

@@ -201,8 +201,6 @@ fn ceilings_of(holds: [Hold]) -> List<Size> {
 
   var ceilings = List<Size>(), first_users = Map<Size, Size>()
   for priority, hold in holds {
-    invariant ceilings.size == priority
-    invariant every done, ceiling in ceilings { is_ceiling(holds, done, ceiling) }
     invariant every lock, first in first_users {
       first < priority and holds[first] is :lock(use) and use.lock == lock
     }

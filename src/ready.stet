@@ -61,14 +61,10 @@ pub fn ReadySet.remove(edit self, member: Size) {
   while @words[at] == 0 {
     invariant every priority in 0..64 * at { @members.get(priority) != true }
 
-    prove every priority in 64 * at..64 * at + 64 { not has_bit(@words[at], priority - 64 * at) }
     at += 1
   }
 
   proof lowest_bit(@words[at])
-  prove every priority in 64 * at..64 * at + @words[at].trailing_zeros() {
-    not has_bit(@words[at], priority - 64 * at)
-  }
 
   @lowest = at * 64 + @words[at].trailing_zeros()
 }

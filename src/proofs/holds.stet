@@ -38,7 +38,6 @@ proof fn holds_stay_nested(plan: Plan, run: Run, steps: [Step], state: State) {
 
   if steps.last() is some(step) {
     done = steps[..steps.size - 1]
-    prove replay(plan, run, done) is not none
     if replay(plan, run, done) is some(earlier) {
       holds_stay_nested(plan, run, done, earlier)
       match step {
@@ -59,15 +58,8 @@ proof fn event_keeps_holds(plan: Plan, run: Run, state: State, event: Event, nex
     tally.spent == 0 or tally.spent == state.tasks[index].spent
   }
 
-  prove next.fits(plan)
   prove every index, tally in next.tasks {
     tally.spent == 0 or (tally.spent == state.tasks[index].spent and tally.has_work())
-  }
-
-  prove every a in 0..plan.tasks.size {
-    every b in 0..plan.tasks.size { are_nested(plan, next, a, b) }
-  } by {
-    prove are_nested(plan, state, a, b)
   }
 }
 
@@ -119,18 +111,10 @@ proof fn wait_uses_up_hold(
   )
 
   prove state.has_no_switch_due(plan, task.processor, next.now)
-  prove state.processors[task.processor].running is not none
   if state.processors[task.processor].running is some(running)
       and is_overtaken(plan, state, index) {
     prove is_holding(plan.tasks[running], state.tasks[running])
       and can_block(plan.tasks[running], task)
-    prove state.has_no_lock_due(plan, running, next.now)
-    prove next.tasks[running].spent <= plan.tasks[running].hold_ticks()
-    prove every other, lower in plan.tasks {
-      other == running or not (can_block(lower, task) and is_holding(lower, next.tasks[other]))
-    } by {
-      prove are_nested(plan, state, other, running)
-    }
   }
 }
 
@@ -156,16 +140,12 @@ proof fn round_is_blocked_within(
 
   if steps.last() is some(step) {
     done = steps[..steps.size - 1]
-    prove replay(plan, run, done) is not none
     if replay(plan, run, done) is some(earlier) {
       round_is_blocked_within(plan, run, done, earlier, index, round, blocking)
       holds_stay_nested(plan, run, done, earlier)
       if step is :happen(event) {
         event_keeps_holds(plan, run, earlier, event, state)
-        prove state.tasks[index].finished >= earlier.tasks[index].finished
-          and state.tasks[index].released >= earlier.tasks[index].released
       } else if earlier.tasks[index].finished <= round < earlier.tasks[index].released {
-        prove plan.ranked[plan.tasks[index].processor][plan.tasks[index].priority] == index
         wait_uses_up_hold(
           plan,
           run,

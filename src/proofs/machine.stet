@@ -246,27 +246,6 @@ proof fn nothing_is_due(machine: Machine, plan: Plan, until: Int) {
   }
 }
 
-// A kernel ranks a stage as the rules do, unless it has only just been chosen.
-proof fn ranks_agree(machine: Machine, plan: Plan, index: Int) {
-  require machine.counts_agree(plan), machine.locks_agree(plan), 0 <= index < plan.tasks.size
-
-  spec task = plan.tasks[index]
-  spec processor = machine.processors[task.processor]
-  spec tally = machine.history.state.tasks[index]
-
-  require processor.next_change() > machine.history.state.now
-
-  claim processor.kernel.has_work(task.priority) == tally.has_work()
-  claim rank(task, tally)
-    == if processor.running == index and tally.spent == 0 {
-      2 * task.priority + 1
-    } else {
-      processor.kernel.rank(task.priority)
-    }
-
-  prove machine.lock_agrees(plan, index)
-}
-
 proof fn choice_goes_first(machine: Machine, plan: Plan, index: Int) {
   require machine.counts_agree(plan), machine.locks_agree(plan), 0 <= index < plan.ranked.size
 
@@ -293,8 +272,6 @@ proof fn choice_goes_first(machine: Machine, plan: Plan, index: Int) {
         } else {
           processor.kernel.rank(priority)
         }
-  } by {
-    ranks_agree(machine, plan, task)
   }
 }
 

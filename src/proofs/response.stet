@@ -19,7 +19,6 @@ proof fn window_closes(stage: Demand, higher: [Demand], rounds: Int, window: Int
   claim responds_within(stage, higher, delay)
 
   count = window.ceil_div(stage.period)
-  prove 0 < count <= rounds
   jitter_adds_work(higher, window)
   prove every round in 0..Int.max_value() { fits_by(stage, higher, round, delay) } by {
     rounds_repeat(stage, higher, count, window, delay, round)
@@ -107,7 +106,6 @@ proof fn later_round_fits(
   work = stage.blocking + (count + 1) * stage.cost - stage.tail() + total_surplus(higher)
   window = round * stage.period + delay - stage.tail()
   work_is_nearly_linear(higher, window, span)
-  prove total_surplus(higher) >= 0
   multiplying_keeps_order(spare * span, whole * free, first)
   multiplying_keeps_order(work * whole, first * spare, span)
   prove work * span <= first * free

@@ -188,8 +188,6 @@ proof fn steps_are_within(analysis: Analysis, steps: [Step]) {
     steps_are_within(analysis, done)
     if step is :happen(event) and replay(analysis.plan, analysis.run, done) is some(state) {
       stays_on_time(analysis, done, state)
-      prove is_orderly(analysis, state, event.task)
-        and finishes_in_time(analysis, state, event.task)
     }
   }
 }
@@ -360,9 +358,6 @@ proof fn window_opens(analysis: Analysis, state: State, index: Int) {
   prove every count in 0..task.priority + 2 {
     all_served(analysis, state, state, task.processor, count) >= 0
   }
-
-  prove covers_blocking(analysis.plan.tasks, task, analysis.blocking(index))
-  prove is_free_within(analysis.plan, state, index, blocking_left(analysis, state, state, index))
 }
 
 // No task's time goes down, and the one at priority `gainer` gains `gain`.
