@@ -43,3 +43,15 @@ test "$(generate 500 10000 0.8 | "$PROGRAM" | within_bounds)" = 10000
 
 # 4,000 stages on four nearly full processors, where bounds without guards keep growing.
 test "$(generate 4 1000 0.98 | "$PROGRAM" | within_bounds)" = 1000
+
+# Makes every odd processor a bus, and has the other stages hold one of their processor's seven
+# locks for their best cost.
+share() {
+  awk '$1 == "processor" && $2 ~ /[13579]$/ { print "bus", $2; next }
+    $1 == "processor" { print; for (n = 0; n < 7; n++) print "lock", $2 "_" n, "on", $2; next }
+    $1 == "stage" && $4 ~ /[02468]$/ { print $0, "uses", $4 "_" NR % 7, "for", int($6); next }
+    { print }'
+}
+
+# 5,000 messages on one bus, and 5,000 stages with locks on one processor.
+test "$(generate 2 2500 0.8 | share | "$PROGRAM" | within_bounds)" = 2500
