@@ -27,7 +27,7 @@ None.
 - A bus can't have a processor's name. Two locks can't share a name, even on different processors, but a lock can have the name of anything else.
 - A cost is at least one tick, and a run never goes outside a declared range.
 - Each stage's bound supposes the worst alignment with the others, so offsets affect only what's observed.
-- A stage's worst case is searched for exactly, for up to 10,000 steps. After that a looser formula takes over, which is still safe. That happens on a processor that's very nearly full, and, without guards, in workloads of thousands of stages.
+- A stage's worst case is searched for exactly, for up to 10,000 steps. After that a looser formula takes over, which is still safe. That happens on a processor or a bus that's very nearly full, a little sooner for a message or a stage with blocking, and, without guards, in workloads of thousands of stages.
 - Without guards, a bound is also `none` if it's still growing after it has been raised 300 times, or if the stage or a more urgent one on its processor follows a stage whose finishing time can vary by more than 2^61 ticks or has no bound.
 - A run that could overflow the 64-bit clock is refused.
 - A load is at worst costs, and is rounded up, so an overload never shows as 100.0%.

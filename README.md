@@ -50,15 +50,60 @@ A chain starts a round at `offset`, and once every `period` after that. The dead
 |-|-|
 | `--for TICKS` | Start rounds for this long, and then let them all finish. The default gives every chain at least 1,000 rounds. If stages would then run over ten million times, or the clock could overflow, it's the longest run that avoids that, and a chain with a far offset may get no rounds |
 | `--seed N` | Draw other costs. The same seed always gives the same output |
-| `--trace guarded`, `--trace immediate` | In place of the report, list that run's events as `TIME PROCESSOR ACTION CHAIN STAGE ROUND`. The actions are `arrive`, `release`, `bunch`, `run` and `finish`, and a line can also be `TIME PROCESSOR idle` |
+| `--trace guarded`, `--trace immediate` | In place of the report, list that run's events as `TIME PROCESSOR ACTION CHAIN STAGE ROUND`. The actions are `arrive`, `release`, `bunch`, `run`, `lock`, `unlock` and `finish`, and a line can also be `TIME PROCESSOR idle` |
 
     ./guarded examples/crane.chains --for 200 --trace guarded
+
+## Buses and locks
+On a processor, a more urgent stage preempts at once. A bus or a lock can make it wait for less urgent work, and both the runs and the bounds count that. This is examples/shared.chains:
+
+```text
+processor sensors
+bus can
+processor drives
+lock setpoint on drives
+
+chain collision period 100 deadline 50
+  stage scan  on sensors cost 4..30
+  stage send  on can     cost 2
+  stage brake on drives  cost 4 uses setpoint for 1
+
+chain trolley period 60 offset 7
+  stage servo on drives cost 18..22 uses setpoint for 5
+
+chain log period 70 offset 29
+  stage send on can cost 12
+```
+
+```text
+                                                                |  guarded               |  immediate
+chain      stage  processor    cost  share  priority  blocking  |    bound  worst  held  |      bound  worst  bunched
+collision  scan   sensors     4..30     41         1         0  |       30     30     0  |         30     30        0
+collision  send   can             2      3         1        11  |       43     43     0  |         43     43        0
+collision  brake  drives          4      6         1         4  |       51     47     0  |         51     47        0
+trolley    servo  drives     18..22     60         2         0  |       26     26     0  |         26     26        0
+log        send   can            12     70         2         0  |       14     14     0  |         14     14        0
+
+                                     |  guarded                           |  immediate
+chain      period  deadline  rounds  |    bound  worst  mean  late  safe  |      bound  worst  mean  late  safe
+collision     100        50    1000  |       51     47  24.1     0    no  |         51     47  24.1     0    no
+trolley        60        60    1667  |       26     26  20.9     0   yes  |         26     26  20.9     0   yes
+log            70        70    1429  |       14     14  12.0     0   yes  |         14     14  12.0     0   yes
+```
+
+`collision` can wait 11 ticks for a log entry to leave the bus, and 4 for `servo` to give up the lock. That takes its bound from 36 to 51, so it isn't safe, although this run was never late.
+
+- `bus NAME` declares a processor on which a round that has begun runs to its end. A stage on it is a *message*. When it's free, it takes its most urgent released round.
+- `lock NAME on PROCESSOR` declares a lock, after its processor and before its first use. A bus can't have one.
+- A stage on that processor may end with `uses LOCK for TICKS`, where TICKS is from 1 to its worst cost. Each round takes the lock when it first runs, and gives it up after running for that long, or on finishing if that's sooner.
+- A lock's *ceiling* is the priority of its most urgent user. Only a stage more urgent than that preempts the holder, which then resumes ahead of every stage that isn't.
 
 ## Output
 | Column | Meaning |
 |-|-|
 | share | The stage's part of its chain's deadline, in proportion to its worst cost |
 | priority | 1 is the most urgent on its processor, and goes to the smallest share |
+| blocking | The longest that one less urgent stage can keep this one waiting. It's a tick less than that stage's worst cost on a bus, or than its time with a lock whose ceiling is this priority or more urgent. It's shown only if a bus or a lock is declared |
 | bound | The calculated limit on the time from the start of a round until the stage or chain finishes it. It's `none` if no finite one was found, as on an overloaded processor |
 | worst, mean | That same time, as observed |
 | held | Rounds that a guard held back |
@@ -69,9 +114,9 @@ A chain starts a round at `offset`, and once every `period` after that. The dead
 It exits with 0 once it has run, even if a chain is late, with 2 if it can't use the input or the options or can't write its output, and with 141 if a pipe is closed early.
 
 ## How it works
-A stage's guard is one timestamp, set a period ahead at each release. The next round waits until then, or until its processor goes idle. The bounds come from busy-window analysis, after Sun and Liu, "Synchronization Protocols in Distributed Real-Time Systems" (1996).
+A stage's guard is one timestamp, set a period ahead at each release. The next round waits until then, or until its processor goes idle. The bounds come from busy-window analysis, after Sun and Liu, "Synchronization Protocols in Distributed Real-Time Systems" (1996). Locks follow the immediate priority ceiling protocol, and messages are analyzed after Davis and others, "Controller Area Network (CAN) Schedulability Analysis" (2007).
 
-In src/, `plan` sets the priorities, `gate` is a guard, `kernel` schedules one processor, `machine` is the simulated hardware, and `bounds` and `response` do the analysis. `rules`, `timing` and proofs/ hold only proofs, and add nothing to the program.
+In src/, `plan` sets the priorities and ceilings, `gate` is a guard, `kernel` schedules one processor, `machine` is the simulated hardware, and `blocking`, `bounds` and `response` do the analysis. `rules`, `timing` and proofs/ hold only proofs, and add nothing to the program.
 
 It simulates about ten million runs of a stage each second, in memory that doesn't grow with the run or with a backlog. The analysis is quadratic in the stages on one processor, and usually takes under ten seconds for 10,000. It's far slower if most of them find the processor very nearly full: 2,000 stages below one that needs 99.99% of it take half a minute.
 
@@ -81,22 +126,26 @@ It simulates about ten million runs of a stage each second, in memory that doesn
 - With guards, a stage's releases are at least a period apart, unless its processor ran out of released work between them.
 - No stage finishes a round later than a finite bound that was calculated for it. That includes the bounds from the looser formula.
 - Rounds start on time. A round is held only by a guard that hasn't passed, and never on an idle processor. A run doesn't end until every round has finished.
-- A processor always runs its most urgent released stage, and gives each round a cost within its range.
+- A processor always runs its most urgent released stage, unless a message has begun, or a round holds a lock and that stage isn't above the ceiling. It gives each round a cost within its range.
+- No two rounds hold one lock at once, and a message that has begun is never interrupted. A round has its lock from when it first runs, until it has run for the declared time or finishes.
+- From a round's release to its finish, less urgent stages run on its processor for no longer than the blocking that was calculated for it.
 
-src/rules.stet says what a run may do, in terms of its events. The machine and its kernels are proved to follow those rules, and src/timing.stet proves that any run which follows them keeps within the bounds.
+src/rules.stet says what a run may do, in terms of its events. The machine and its kernels are proved to follow those rules, and src/timing.stet proves that any run which follows them keeps within the bounds and the blocking.
 
 **Proved** of the plan and the report:
 - With guards, a stage gets a finite bound unless it's overloaded, or an earlier stage of its chain is. That means that it and the more urgent stages need more than all of its processor, at their periods and worst costs.
 - A chain's shares add up to its deadline, and each is less than a tick from its exact proportion.
 - On each processor, a smaller share has the higher priority, and a tie goes to the stage that was declared first.
+- A lock's ceiling is the priority of its most urgent user. A stage's blocking is a tick less than the longest less urgent message or lock time that can be in its way, or 0 if there's none.
 - A `safe` cell is `yes` exactly when the bound beside it is within the deadline that it's compared with. That it's given its own chain's bound and deadline is only tested.
 
-The proofs start from the workload as it was read, and stop at the events and the calculated bounds. They're about runs that reach their end, so they don't rule out a panic, a refusal or a run that never ends. Nor do they say that a bound is tight, or that one without guards is finite.
+The proofs start from the workload as it was read, and stop at the events and the calculated bounds and blocking. They're about runs that reach their end, so they don't rule out a panic, a refusal or a run that never ends. Nor do they say that a bound is tight, or that one without guards is finite.
 
 **Checked as it runs:** no measured delay is over its bound, and no arithmetic overflows. If either happened, the program would stop with a panic in place of a report.
 
 **Only tested**
-- The bounds aren't needlessly loose. They're compared with examples from the literature, with one processor's worst cases (exactly, at loads up to 95%, with periods from 10 to a million), and with the true worst cases of whole chains, which a search finds by playing every choice of costs. That search shows that the crane's `trolley` can really take 68 ticks without guards.
+- The bounds aren't needlessly loose. They're compared with examples from the literature, with one processor's worst cases (exactly, at loads up to 95%, with periods from 10 to a million, with blocking and without, and as a bus), and with the true worst cases of whole chains, which a search finds by playing every choice of costs. That search shows that the crane's `trolley` can really take 68 ticks without guards.
+- In a trace, `lock` directly follows its `run`, and `unlock` comes before its processor's releases at that time.
 - Each round costs the same with guards as without.
 - Runs end, even with a backlog of millions of rounds, and a run that could overflow the clock is refused.
 - Reading the input, choosing the default length of a run, passing each event on to be measured or printed, measuring the delays and counts, and laying out the report and the trace. On generated workloads, the events and the counts are compared with a plain model that goes tick by tick.

@@ -259,3 +259,9 @@ test "a full processor or bus has finite bounds, above the longest and most over
   expect bounds_of(bus, policy) == "{max_ticks + 1} {2 * max_ticks + 3} none"
   expect bounds_of(lock, policy) == "{max_ticks + 1} {2 * max_ticks + 5} none"
 }
+
+const shared_crane: Str = embed "../examples/shared.chains"
+
+test "the README's example of a bus and a lock" {
+  expect bounds_of(shared_crane, each(Policy.all)) == "30 43 51 26 14"
+}
