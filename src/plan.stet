@@ -23,6 +23,11 @@ pub fn Task.is_message(self) -> Bool { @hold is :bus }
 
 // How long a round can run before its hold ends.
 pub fn Task.hold_ticks(self) -> Ticks {
+  // The claims about blocking call this too, so they wouldn't notice if it were too long.
+  claim (result == 0) == (@hold is :nothing)
+  claim if @hold is :bus { result == @cost.worst }
+  claim if @hold is :lock(use) { result == use.ticks }
+
   match @hold {
     :nothing => 0
     :bus => @cost.worst
