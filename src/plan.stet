@@ -123,6 +123,13 @@ pub fn Plan.new(workload: Workload) -> Plan {
   claim result.tasks.size == workload.chains.sum(chain => chain.stages.size)
   claim every task in result.tasks { is_declared(workload, task) }
 
+  // No stage has a share other than the one that it was given.
+  claim every task in result.tasks {
+    if workload.chains[task.chain].stages[task.position].share is some(given) {
+      task.share == given
+    }
+  }
+
   Plan.by_shares(tasks_of(workload), workload.processors.size)
 }
 
@@ -258,20 +265,34 @@ fn hold_of(workload: Workload, stage: Stage) -> Hold {
 }
 
 fn shares_of(chain: Chain) -> List<Int> {
-  // The shares add up to the chain's deadline, and are in proportion to its stages' worst costs.
-  spec total = chain.stages.map(stage => stage.cost.worst).sum()
+  require chain.shares_fit()
   claim result.size == chain.stages.size and result.sum() == chain.deadline
+
+  // A given share is kept. The other stages divide what's left, in proportion to their worst costs.
+  spec left = chain.deadline - chain.stages.sum(stage => stage.share else 0)
+  spec total = chain.stages.sum(stage => if stage.share is none { stage.cost.worst } else { 0 })
   claim every i, stage in chain.stages {
-    (result[i] - 1) * total < chain.deadline * stage.cost.worst < (result[i] + 1) * total
+    if stage.share is some(given) {
+      result[i] == given
+    } else {
+      (result[i] - 1) * total < left * stage.cost.worst < (result[i] + 1) * total
+    }
   }
 
-  divide_deadline(chain.deadline, chain.stages.map(stage => stage.cost.worst))
+  if chain.stages.all(stage => stage.share is not none) {
+    return chain.stages.filter_map(stage => stage.share)
+  }
+
+  costs: List<Ticks> =
+    chain.stages.map(stage => if stage.share is none { stage.cost.worst } else { 0 })
+  parts = divide_deadline(Int(chain.deadline - chain.given_ticks()), costs)
+  List.filled_by(parts.size, at => chain.stages[at].share else parts[at])
 }
 
 // Gives each stage a share in proportion to its cost. What's rounded off one share is carried on to
-// the next, so that no tick is lost.
-fn divide_deadline(deadline: Span, costs: [Span]) -> List<Int> {
-  require costs.size > 0
+// the next, so that no tick is lost. A cost of 0 gets nothing, and changes no other share.
+fn divide_deadline(deadline: Ticks, costs: [Ticks]) -> List<Int> {
+  require costs.any(cost => cost > 0)
   claim result.size == costs.size and result.sum() == deadline
 
   // Each share is less than a tick from the exact `deadline * cost / costs.sum()`.

@@ -63,6 +63,23 @@ pub fn with_buses_and_locks(take workload: Workload, seed: Int) -> Workload {
   workload
 }
 
+// Gives about half of the stages a share, which may be all of a chain's, or use up its deadline.
+pub fn with_given_shares(take workload: Workload, seed: Int) -> Workload {
+  var rng = random.stream(seed, 2)
+  for edit chain in workload.chains {
+    var left: Int = chain.deadline, others = chain.stages.size
+    for edit stage in chain.stages {
+      if left == 0 or rng.chance(0.5) { continue }
+      others -= 1
+      share = if others == 0 { left } else { rng.between(1, left) }
+      stage.share = share
+      left -= share
+    }
+  }
+
+  workload
+}
+
 // The workload as it is, and with buses and locks. A test runs once for each.
 pub fn either_kind(workload: Workload, seed: Int) -> Workload {
   if each(false, true) { with_buses_and_locks(workload, seed) } else { workload }
