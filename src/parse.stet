@@ -4,12 +4,14 @@
 //   bus NAME
 //   lock NAME on PROCESSOR
 //   chain NAME period TICKS [deadline TICKS] [offset TICKS]
-//   stage NAME on PROCESSOR cost TICKS[..TICKS] [uses LOCK for TICKS]
+//   stage NAME on PROCESSOR cost TICKS[..TICKS] [uses LOCK for TICKS] [share TICKS]
 //
-// A stage belongs to the chain above it, and # begins a comment.
+// A stage belongs to the chain above it, and its share may also come before its `uses`. A # begins
+// a comment.
 import ./workload { Chain, Cost, LockUse, Processor, Span, Stage, Ticks, Workload, max_ticks }
 
 const byte_order_mark = "\u{feff}"
+const stage_form = "stage NAME on PROCESSOR cost TICKS[..TICKS] [uses LOCK for TICKS] [share TICKS]"
 
 // An editor may show what follows one of these on a new line, where it doesn't look like a comment.
 const other_line_breaks: List<Text> = ["\r", "\u{b}", "\u{c}", "\u{85}", "\u{2028}", "\u{2029}"]
@@ -57,11 +59,15 @@ fn Reader.read_line(edit self, line: [u8]) {
     ["lock", name, "on", processor] => @add_lock(name, processor)
     ["lock", ..] => fail @invalid("expected: lock NAME on PROCESSOR")
     ["chain", name, ..] => @add_chain(name, words[2..])
-    ["stage", name, "on", processor, "cost", cost] => @add_stage(@stage(name, processor, cost))
-    ["stage", name, "on", processor, "cost", cost, "uses", lock, "for", ticks] =>
-      @add_stage(@with_lock(@stage(name, processor, cost), lock, ticks))
-    ["stage", ..] =>
-      fail @invalid("expected: stage NAME on PROCESSOR cost TICKS[..TICKS] [uses LOCK for TICKS]")
+    ["stage", name, "on", processor, "cost", cost, ..] => @add_stage(match words[6..] {
+      [] => @stage(name, processor, cost)
+      ["uses", lock, "for", ticks] => @with_lock(@stage(name, processor, cost), lock, ticks)
+      ["share", share] => @with_share(@stage(name, processor, cost), share)
+      ["uses", lock, "for", ticks, "share", share] | ["share", share, "uses", lock, "for", ticks] =>
+        @with_share(@with_lock(@stage(name, processor, cost), lock, ticks), share)
+      else => fail @invalid("expected: {stage_form}")
+    })
+    ["stage", ..] => fail @invalid("expected: {stage_form}")
     else => fail @invalid("expected processor, bus, lock, chain or stage, and then a name")
   }
 }
@@ -133,6 +139,10 @@ fn Reader.with_lock(self, stage: Stage, name: Str, length: Str) -> Stage {
   Stage { ..stage, lock_use: LockUse { lock: place.index, ticks } }
 }
 
+fn Reader.with_share(self, stage: Stage, word: Str) -> Stage {
+  Stage { ..stage, share: @span("a share", word) }
+}
+
 fn Reader.add_stage(edit self, take stage: Stage) {
   @stage_names.add(stage.name)
   @workload.chains[@workload.chains.size - 1].stages.push(stage)
@@ -150,8 +160,17 @@ fn Reader.finish(take self) -> Workload {
 }
 
 fn Reader.check_latest_chain(self) {
-  if @workload.chains.last() is some(chain) and chain.stages.is_empty() {
+  chain = @workload.chains.last() else return
+  if chain.stages.is_empty() {
     fail Invalid { line_number: @chain_line_number, message: "chain {chain.name} has no stages" }
+  }
+
+  if not chain.shares_fit() {
+    fail Invalid {
+      line_number: @chain_line_number,
+      message: "chain {chain.name}'s given shares add up to {chain.given_ticks()}, "
+        + "but its deadline is {chain.deadline}",
+    }
   }
 }
 

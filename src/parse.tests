@@ -49,7 +49,7 @@ test after_a_chain {
   "stage s on p cost 1"                => "4: this chain already has a stage named s"
   "stage t on q cost 1"                => "4: no processor named q is declared above"
   "stage t on p cost 3..2"             => "4: a cost range goes from low to high"
-  "stage t on p"                       => "4: expected: stage NAME on PROCESSOR cost TICKS[..TICKS] [uses LOCK for TICKS]"
+  "stage t on p"                       => "4: expected: stage NAME on PROCESSOR cost TICKS[..TICKS] [uses LOCK for TICKS] [share TICKS]"
   "stage t\u{1b} on p cost 1"          => "4: the line has a control character"
   "task t"                             => "4: expected processor, bus, lock, chain or stage, and then a name"
   "stage t on p cost 1000000000000000" => "accepted"
@@ -86,12 +86,59 @@ test "a stage uses one lock, for a stated time" {
   expect after_locks("stage s on p cost 1 {ending}").starts_with("7: expected: stage NAME")
 }
 
+test "a share comes before or after a stage's lock, which may itself be named share" {
+  ending = each("share 3 uses share for 2", "uses share for 2 share 3")
+  workload = parse("{with_locks}lock share on p\nstage s on p cost 4 {ending}\nstage t on p cost 1")
+  expect workload.chains[0].stages[0].lock_use == LockUse { lock: 1, ticks: 2 }
+  expect workload.chains[0].stages.map(stage => stage.share) == [3, none]
+}
+
+test "a stage has one share, after its cost" {
+  ending = each(
+    "cost 1 share",
+    "cost 1 share 9 share 9",
+    "cost 1 share 9 uses map for 1 share 9",
+    "cost 1 uses map share 9 for 1",
+    "share 9 cost 1",
+  )
+  expect after_locks("stage s on p {ending}").starts_with("7: expected: stage NAME")
+}
+
+// A chain with a stage for each share, where 0 stands for none. Another chain may follow it.
+fn with_shares(deadline: Int, shares: [Int]) -> Text {
+  var text = "processor p\nchain c period 5 deadline {deadline}\n"
+  for at, share in shares {
+    text.add("stage s{at} on p cost 3{if share == 0 { "" } else { " share {share}" }}\n")
+  }
+
+  complaint(text + each("", "chain d period 5\nstage s on p cost 1"))
+}
+
+test with_shares {
+  9, [9]                 => "accepted"
+  9, [1, 8]              => "accepted"
+  9, [8, 0]              => "accepted"
+  9, [0, 4, 5, 0]        => "accepted"
+  max_ticks, [max_ticks] => "accepted"
+  9, [8]                 => "2: chain c's given shares add up to 8, but its deadline is 9"
+  9, [4, 4]              => "2: chain c's given shares add up to 8, but its deadline is 9"
+  9, [5, 5]              => "2: chain c's given shares add up to 10, but its deadline is 9"
+  9, [0, 10]             => "2: chain c's given shares add up to 10, but its deadline is 9"
+  9, [5, 0, 5]           => "2: chain c's given shares add up to 10, but its deadline is 9"
+}
+
+test "shares that add up to more than 64 bits are refused like any others" {
+  expect with_shares(9, List.filled(10_000, max_ticks))
+    == "2: chain c's given shares add up to 10000000000000000000, but its deadline is 9"
+}
+
 test "a number has to be in range" {
   word = each("0", "-1", "1.5", "2..", "1000000000000001", "99999999999999999999")
   range = "is a whole number of ticks from 1 to 1,000,000,000,000,000"
   expect after_a_chain("stage t on p cost {word}") == "4: a cost {range}"
   expect after_a_chain("chain d period {word}") == "4: a period {range}"
   expect after_a_chain("chain d period 1 deadline {word}") == "4: a deadline {range}"
+  expect after_a_chain("stage t on p cost 1 share {word}") == "4: a share {range}"
 }
 
 test "input that has no chain, or isn't text" {
