@@ -169,7 +169,7 @@ test "no choice of costs beats a bound, and no run beats the worst choice" (seed
 test "that holds too where a run's last round is its slowest" { check_worst_cases(26321) }
 
 fn check_worst_cases(seed: Int) {
-  plan = Plan(samples.either_kind(tiny_workload(seed), seed))
+  plan = Plan(samples.every_kind(tiny_workload(seed), seed))
   for policy in Policy.all {
     bounds = finish_bounds(plan, policy)
     expect policy == :immediate or bounds.all(bound => bound is not none)

@@ -45,7 +45,7 @@ test "delays stay within bounds when tiny and huge times are mixed" (seed: Int) 
     }
   }
 
-  workload = samples.either_kind(workload, seed)
+  workload = samples.every_kind(workload, seed)
   plan = Plan(workload)
   for policy in Policy.all {
     duration = 10 * max_ticks

@@ -34,3 +34,35 @@ test "a chain is called safe only by its own bound, and is then never late" (see
     }
   }
 }
+
+test "the table shows each given share, and ranks a smaller share higher" (seed: Int) {
+  workload = samples.any_workload(seed)
+  plan = Plan(workload)
+  outcomes = List.filled(plan.tasks.size, Outcome { bound: none })
+  lines = stage_table(workload, plan, outcomes, outcomes)
+  rows = lines.lines()[2..].map(line => headings(line))
+  (processor, share, priority) = (2, 4, 5)
+
+  var at = 0
+  for chain in workload.chains {
+    var total = 0
+    for stage in chain.stages {
+      expect rows[at][..2] == [chain.name, stage.name]
+      if stage.share is some(given) { expect rows[at][share] == "{given}" }
+      total += number(rows[at][share])
+      at += 1
+    }
+
+    expect total == chain.deadline
+  }
+
+  for i, a in rows {
+    for j, b in rows {
+      if a[processor] != b[processor] { continue }
+      expect (number(a[priority]) < number(b[priority]))
+        == ((number(a[share]), i) < (number(b[share]), j))
+    }
+  }
+}
+
+fn number(cell: Str) -> Int { cell.to_int() else panic("the cell is a number") }

@@ -80,9 +80,11 @@ pub fn with_given_shares(take workload: Workload, seed: Int) -> Workload {
   workload
 }
 
-// The workload as it is, and with buses and locks. A test runs once for each.
-pub fn either_kind(workload: Workload, seed: Int) -> Workload {
-  if each(false, true) { with_buses_and_locks(workload, seed) } else { workload }
+// The workload as it is, with buses and locks, and with given shares too. A test runs once for
+// each.
+pub fn every_kind(workload: Workload, seed: Int) -> Workload {
+  blocked = with_buses_and_locks(workload, seed)
+  each(workload, blocked, with_given_shares(blocked, seed))
 }
 
-pub fn any_workload(seed: Int) -> Workload { either_kind(small_workload(seed), seed) }
+pub fn any_workload(seed: Int) -> Workload { every_kind(small_workload(seed), seed) }
