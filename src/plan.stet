@@ -116,6 +116,7 @@ spec fn is_declared(workload: Workload, task: Task) -> Bool {
       :bus => processor.is_bus
       :lock(use) => not processor.is_bus and stage.lock_use == use
     }
+    and chain.shares_fit()
     and shares_of(chain).get(task.position) == task.share
 }
 
@@ -279,14 +280,26 @@ fn shares_of(chain: Chain) -> List<Int> {
     }
   }
 
-  if chain.stages.all(stage => stage.share is not none) {
-    return chain.stages.filter_map(stage => stage.share)
-  }
-
   costs: List<Ticks> =
     chain.stages.map(stage => if stage.share is none { stage.cost.worst } else { 0 })
-  parts = divide_deadline(Int(chain.deadline - chain.given_ticks()), costs)
-  List.filled_by(parts.size, at => chain.stages[at].share else parts[at])
+  parts = if costs.any(cost => cost > 0) {
+    divide_deadline(Int(chain.deadline - chain.given_ticks()), costs)
+  } else {
+    List.filled(costs.size, 0)
+  }
+
+  prove costs.sum() == total
+  prove parts.sum() == left
+  prove every i, stage in chain.stages { stage.share is none or parts[i] == 0 }
+
+  var shares = List<Int>()
+  for at, stage in chain.stages {
+    invariant shares.sum() == parts[..at].sum() + chain.stages[..at].sum(done => done.share else 0)
+
+    shares.push(stage.share else parts[at])
+  }
+
+  shares
 }
 
 // Gives each stage a share in proportion to its cost. What's rounded off one share is carried on to

@@ -34,6 +34,8 @@ pub data Chain { name: Text, period: Span, deadline: Span, offset: Ticks, stages
 
 // The sum of the shares that were given by hand. Thousands of them can be too much for an Int.
 pub fn Chain.given_ticks(self) -> i128 {
+  claim result == @stages.sum(stage => stage.share else 0)
+
   var total: i128 = 0
   for stage in @stages { total += stage.share else 0 }
   total
