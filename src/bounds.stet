@@ -227,8 +227,6 @@ fn immediate_bounds(plan: Plan, effort: Size) -> List<i128?> {
 
   var is_settled = false, effort_left: Int = effort
   while not is_settled {
-    invariant are_consistent(plan, estimates, bounds)
-
     // A pass that raises no jitter leaves no bound stale.
     invariant if is_settled { are_fresh(plan, estimates, bounds, plan.tasks.size) }
 

@@ -288,6 +288,7 @@ fn shares_of(chain: Chain) -> List<Int> {
     List.filled(costs.size, 0)
   }
 
+  // The parts use up what's left, and none of it goes to a stage with a given share.
   prove costs.sum() == total
   prove parts.sum() == left
   prove every i, stage in chain.stages { stage.share is none or parts[i] == 0 }
