@@ -55,3 +55,16 @@ share() {
 
 # 5,000 messages on one bus, and 5,000 stages with locks on one processor.
 test "$(generate 2 2500 0.8 | share | "$PROGRAM" | within_bounds)" = 2500
+
+# A chain of 10,000 stages with the longest deadline. Every other stage is given a share, and the
+# rest divide what's left.
+awk 'BEGIN {
+  for (p = 0; p < 100; p++) print "processor p" p
+  print "chain c period 1000000 deadline 1000000000000000"
+  for (s = 0; s < 10000; s += 2) {
+    print "stage given" s, "on p" s % 100, "cost 5 share 120000000000"
+    print "stage other" s, "on p" s % 100, "cost 5"
+  }
+}' | "$PROGRAM" > long_chain
+test "$(grep -Ec '^c +given[0-9]+ +p[0-9]+ +5 +120000000000 ' long_chain)" = 5000
+test "$(grep -Ec '^c +other[0-9]+ +p[0-9]+ +5 +80000000000 ' long_chain)" = 5000
