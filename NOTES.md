@@ -19,11 +19,11 @@
 - Processors are simulated, on one clock that counts whole ticks, and a handoff between them takes no time.
 - A stage is overloaded if it and those above it need more than all of their processor, at their periods and worst costs. The run goes ahead, and the bound is `none` from that stage to the end of its chain. With guards, nothing else gives `none`. A stage counts at its full rate even if an overload earlier in its chain starves it, so a chain below it can get `none` although its delays stay small.
 - A processor "went idle" at a moment when it had finished all that was released before that moment, even if new work is released at that same moment. So two releases can be under a period apart with no unused tick between them.
-- The stages that aren't given a share divide what's left of the deadline, in proportion to their worst costs. If nothing is left, each gets 0, which is more urgent than any share that can be given.
+- If a chain's given shares use up its deadline, each of its other stages gets 0, which is more urgent than any share that can be given.
 - A chain whose given shares can't add up to its deadline is refused by its `chain` line.
 - Each stage's search for a bound has a limit, and the whole analysis has none. If thousands of stages share a processor that's very nearly full, it can take minutes.
 - Lines end in LF or CR LF. A comment with another kind of line break inside it, such as a bare CR, is refused, since it could hide a stage.
-- Shares are whole ticks, and what's rounded off one goes to the next, so a costlier stage's can be a tick smaller. Of two equal shares on a processor, the stage that was declared first is more urgent.
+- Shares are whole ticks, and what's rounded off one goes to the next that wasn't given, so a costlier stage's can be a tick smaller. Of two equal shares on a processor, the stage that was declared first is more urgent.
 - Apart from buses and locks, scheduling is preemptive. Switching, locking and unlocking take no time. A stage runs its rounds in order, and a late round is never dropped.
 - A round that waits for a bus or a lock's holder is still released. That wait isn't `held`, and its processor isn't idle.
 - Both bounds count a stage's `blocking` once in each busy spell, even if the stage that causes it is overloaded. A message's bound doesn't count more urgent messages released after it has begun, though they can delay its next round. A stage's own lock doesn't lower its bound.

@@ -95,13 +95,63 @@ log            70        70    1429  |       14     14  12.0     0   yes  |     
 
 - `bus NAME` declares a processor on which a round that has begun runs to its end. A stage on it is a *message*. When it's free, it takes its most urgent released round.
 - `lock NAME on PROCESSOR` declares a lock, after its processor and before its first use. A bus can't have one.
-- A stage on that processor may end with `uses LOCK for TICKS`, where TICKS is from 1 to its worst cost. Each round takes the lock when it first runs, and gives it up after running for that long, or on finishing if that's sooner.
+- A stage on that processor may have `uses LOCK for TICKS` after its cost, where TICKS is from 1 to its worst cost. Each round takes the lock when it first runs, and gives it up after running for that long, or on finishing if that's sooner.
 - A lock's *ceiling* is the priority of its most urgent user. Only a stage more urgent than that preempts the holder, which then resumes ahead of every stage that isn't.
+
+## Setting a share by hand
+A stage's *share* of its chain's deadline sets its priority. When a chain is `safe no` because two stages are in the wrong order, give one of them a share. This is examples/by_hand.chains:
+
+```text
+processor sensors
+processor drives
+
+chain sway period 40 deadline 45
+  stage sense on sensors cost 6
+  stage drive on drives  cost 12 share 35
+
+chain trolley period 50 deadline 31
+  stage servo on drives cost 20
+```
+
+Without `share 35`, `drive` gets 30 of `sway`'s 45 ticks. That puts it just ahead of `servo`, and `trolley` isn't safe:
+
+```text
+                                                  |  guarded               |  immediate
+chain    stage  processor  cost  share  priority  |    bound  worst  held  |      bound  worst  bunched
+sway     sense  sensors       6     15         1  |        6      6     0  |          6      6        0
+sway     drive  drives       12     30         1  |       18     18     0  |         18     18        0
+trolley  servo  drives       20     31         2  |       32     32     0  |         32     32        0
+
+                                   |  guarded                           |  immediate
+chain    period  deadline  rounds  |    bound  worst  mean  late  safe  |      bound  worst  mean  late  safe
+sway         40        45    1250  |       18     18  18.0     0   yes  |         18     18  18.0     0   yes
+trolley      50        31    1000  |       32     32  28.0   500    no  |         32     32  28.0   500    no
+```
+
+With it, `servo` goes first. `sway` has time to spare, so both chains are safe:
+
+```text
+                                                  |  guarded               |  immediate
+chain    stage  processor  cost  share  priority  |    bound  worst  held  |      bound  worst  bunched
+sway     sense  sensors       6     10         1  |        6      6     0  |          6      6        0
+sway     drive  drives       12     35         2  |       38     38     0  |         38     38        0
+trolley  servo  drives       20     31         1  |       20     20     0  |         20     20        0
+
+                                   |  guarded                           |  immediate
+chain    period  deadline  rounds  |    bound  worst  mean  late  safe  |      bound  worst  mean  late  safe
+sway         40        45    1250  |       38     38  25.6     0   yes  |         38     38  25.6     0   yes
+trolley      50        31    1000  |       20     20  20.0     0   yes  |         20     20  20.0     0   yes
+```
+
+- Any stage, on a processor or a bus, may have `share TICKS` after its cost, before or after its `uses`. TICKS is from 1 to 10^15, and the stage has exactly that share.
+- The chain's other stages divide what's left of its deadline, as if they alone were the chain.
+- A chain's shares always add up to its deadline. So it's refused if its given shares add up to more than that, or if every stage has one and they add up to less.
+- A share isn't a deadline for its stage. It may be less than the stage's cost, and `late` and `safe` go by the chain's deadline alone.
 
 ## Output
 | Column | Meaning |
 |-|-|
-| share | The stage's part of its chain's deadline, in proportion to its worst cost |
+| share | The stage's part of its chain's deadline. It's the one that was given, or else a part of what's left, in proportion to its worst cost |
 | priority | 1 is the most urgent on its processor, and goes to the smallest share |
 | blocking | The longest that one less urgent stage can keep this one waiting. It's a tick less than that stage's worst cost on a bus, or than its time with a lock whose ceiling is this priority or more urgent. It's shown only if a bus or a lock is declared |
 | bound | The calculated limit on the time from the start of a round until the stage or chain finishes it. It's `none` if no finite one was found, as on an overloaded processor |
@@ -134,8 +184,9 @@ src/rules.stet says what a run may do, in terms of its events. The machine and i
 
 **Proved** of the plan and the report:
 - With guards, a stage gets a finite bound unless it's overloaded, or an earlier stage of its chain is. That means that it and the more urgent stages need more than all of its processor, at their periods and worst costs.
-- A chain's shares add up to its deadline, and each is less than a tick from its exact proportion.
-- On each processor, a smaller share has the higher priority, and a tie goes to the stage that was declared first.
+- A stage that was given a share has exactly that share in the plan. That the report prints it in the stage's row is only tested.
+- A chain's shares add up to its deadline, and each that wasn't given is less than a tick from its exact proportion of what's left.
+- On each processor, a smaller share has the higher priority, whether it was given or worked out, and a tie goes to the stage that was declared first.
 - A lock's ceiling is the priority of its most urgent user. A stage's blocking is a tick less than the longest less urgent message or lock time that can be in its way, or 0 if there's none.
 - A `safe` cell is `yes` exactly when the bound beside it is within the deadline that it's compared with. That it's given its own chain's bound and deadline is only tested.
 
@@ -146,6 +197,7 @@ The proofs start from the workload as it was read, and stop at the events and th
 **Only tested**
 - The bounds aren't needlessly loose. They're compared with examples from the literature, with one processor's worst cases (exactly, at loads up to 95%, with periods from 10 to a million, with blocking and without, and as a bus), and with the true worst cases of whole chains, which a search finds by playing every choice of costs. That search shows that the crane's `trolley` can really take 68 ticks without guards.
 - In a trace, `lock` directly follows its `run`, and `unlock` comes before its processor's releases at that time.
+- The shares that weren't given are rounded as if their stages alone were the chain, and a chain is refused for its shares just when they can't add up to its deadline.
 - Each round costs the same with guards as without.
 - Runs end, even with a backlog of millions of rounds, and a run that could overflow the clock is refused.
 - Reading the input, choosing the default length of a run, passing each event on to be measured or printed, measuring the delays and counts, and laying out the report and the trace. On generated workloads, the events and the counts are compared with a plain model that goes tick by tick.

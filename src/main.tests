@@ -592,3 +592,18 @@ test "a share that can't be used is refused, by its line" with scenarios {
       == refusal("line 2: chain sway's given shares add up to 41, but its deadline is 40")
   })
 }
+
+const by_hand: Str = embed "../examples/by_hand.chains"
+
+// Each chain's `safe` cell, with guards and then without.
+fn safe_cells(input: Str) -> List<Text> {
+  output = run_command("", input: input).stdout
+  output.words().filter(word => word == "yes" or word == "no").map(word => "{word}")
+}
+
+test "the README's share turns a chain that isn't safe into one that is" with scenarios {
+  with_tool(() => {
+    expect safe_cells(by_hand.replace(" share 35", "")) == ["yes", "yes", "no", "no"]
+    expect safe_cells(by_hand) == ["yes", "yes", "yes", "yes"]
+  })
+}
