@@ -171,10 +171,12 @@ In src/, `plan` sets the priorities and ceilings, `gate` is a guard, `kernel` sc
 It simulates about ten million runs of a stage each second, in memory that doesn't grow with the run or with a backlog. The analysis is quadratic in the stages on one processor, and usually takes under ten seconds for 10,000. It's far slower if most of them find the processor very nearly full: 2,000 stages below one that needs 99.99% of it take half a minute.
 
 ## What's proved, checked and tested
-**Proved** of every run, with guards and without, for any workload and any costs in the declared ranges:
+All of this is about the simulated processors, where no cost leaves its declared range, and where switching, locking and handoffs take no time.
+
+**Proved** of every run, with guards and without:
 - No stage starts a round before its predecessor has finished that round, or before the round is released.
-- With guards, a stage's releases are at least a period apart, unless its processor ran out of released work between them.
-- No stage finishes a round later than a finite bound that was calculated for it. That includes the bounds from the looser formula.
+- With guards, a stage's releases are at least a period apart, unless its processor ran out of released work between them, even for an instant.
+- No stage finishes a round later than a finite bound that was calculated for it.
 - Rounds start on time. A round is held only by a guard that hasn't passed, and never on an idle processor. A run doesn't end until every round has finished.
 - A processor always runs its most urgent released stage, unless a message has begun, or a round holds a lock and that stage isn't above the ceiling. It gives each round a cost within its range.
 - No two rounds hold one lock at once, and a message that has begun is never interrupted. A round has its lock from when it first runs, until it has run for the declared time or finishes.
@@ -182,22 +184,26 @@ It simulates about ten million runs of a stage each second, in memory that doesn
 
 src/rules.stet says what a run may do, in terms of its events. The machine and its kernels are proved to follow those rules, and src/timing.stet proves that any run which follows them keeps within the bounds and the blocking.
 
-**Proved** of the plan and the report:
-- With guards, a stage gets a finite bound unless it's overloaded, or an earlier stage of its chain is. That means that it and the more urgent stages need more than all of its processor, at their periods and worst costs.
-- A stage that was given a share has exactly that share in the plan. That the report prints it in the stage's row is only tested.
+**Proved** of the calculated figures:
+- With guards, a stage gets a finite bound unless it or an earlier stage of its chain is overloaded. A stage is overloaded if it and the more urgent stages need more than all of their processor, at their periods and worst costs.
+- A stage that was given a share has exactly that share.
 - A chain's shares add up to its deadline, and each that wasn't given is less than a tick from its exact proportion of what's left.
 - On each processor, a smaller share has the higher priority, whether it was given or worked out, and a tie goes to the stage that was declared first.
 - A lock's ceiling is the priority of its most urgent user. A stage's blocking is a tick less than the longest less urgent message or lock time that can be in its way, or 0 if there's none.
-- A `safe` cell is `yes` exactly when the bound beside it is within the deadline that it's compared with. That it's given its own chain's bound and deadline is only tested.
+- `safe` is `yes` exactly when the bound beside it is within the deadline.
 
-The proofs start from the workload as it was read, and stop at the events and the calculated bounds and blocking. They're about runs that reach their end, so they don't rule out a panic, a refusal or a run that never ends. Nor do they say that a bound is tight, or that one without guards is finite.
+**Where the proofs stop**
+- Reading the input and printing the results are only tested. That includes putting each share, priority, blocking and bound in the right row, and judging `safe` by the right chain's bound and deadline.
+- They don't rule out a panic, a refusal or a run that never ends.
+- A bound is never too small, but it can be many times too large, and without guards it can be `none` with no overload. So `safe no` doesn't show that a chain can be late. For example, a lone chain with stages costing 30, 25 and 20 on one processor, and a period of 100, always takes 75 ticks. Its bound is 140 with guards and 810 without.
 
 **Checked as it runs:** no measured delay is over its bound, and no arithmetic overflows. If either happened, the program would stop with a panic in place of a report.
 
 **Only tested**
-- The bounds aren't needlessly loose. They're compared with examples from the literature, with one processor's worst cases (exactly, at loads up to 95%, with periods from 10 to a million, with blocking and without, and as a bus), and with the true worst cases of whole chains, which a search finds by playing every choice of costs. That search shows that the crane's `trolley` can really take 68 ticks without guards.
+- How close the bounds are to the true worst cases. They're compared with examples from the literature, and with a search that plays every choice of costs for a few small workloads. That search shows that the crane's `trolley` can really take 68 ticks without guards.
+- A single stage's bound is exact on drawn processors and buses, with blocking and without, at loads up to 95% and with periods from 10 to a million. With longer periods, it can be several times too large even at those loads.
 - In a trace, `lock` directly follows its `run`, and `unlock` comes before its processor's releases at that time.
 - The shares that weren't given are rounded as if their stages alone were the chain, and a chain is refused for its shares just when they can't add up to its deadline.
 - Each round costs the same with guards as without.
 - Runs end, even with a backlog of millions of rounds, and a run that could overflow the clock is refused.
-- Reading the input, choosing the default length of a run, passing each event on to be measured or printed, measuring the delays and counts, and laying out the report and the trace. On generated workloads, the events and the counts are compared with a plain model that goes tick by tick.
+- Choosing the default length of a run, and measuring its delays and counts. On generated workloads, the events and the counts are compared with a plain model that goes tick by tick.
