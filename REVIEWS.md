@@ -50,3 +50,56 @@ None of these is counted as a bug. From 4 on, they can only make a bound too lar
 - 500,000 workloads with periods far apart, against a search with no step limit, for bounds that are too loose.
 - 10,000 stages on one processor in seven shapes, which each took 7 s or less, and a chain of 100,000 stages.
 - Malformed and repeated shares, keywords and other scripts as names, CR LF, text that isn't UTF-8, empty and doubled input, extreme options, a link, a pipe, a full disk, and the report fed back in.
+
+## 2027-01-09, a second review, at 090ae4a
+No new bug was found, and nothing panicked.
+
+**The bug above is still there.** Here's another input for it, with a lock, at 94.0% load. A search with no step limit gives `e` a bound of 44998269, and the program prints 213302418.
+
+```text
+processor p
+lock l on p
+chain a period 60000000 deadline 1000000000
+  stage s on p cost 10899296
+chain b period 6000 deadline 1000000001
+  stage s on p cost 245
+chain c period 3000000 deadline 1000000002
+  stage s on p cost 2144765 uses l for 2013788
+chain d period 500 deadline 1000000003
+  stage s on p cost 1 uses l for 1
+chain e period 2000 deadline 1000000004
+  stage s on p cost 1
+```
+
+### For the owner to decide
+None of these is counted as a bug, since README.md or NOTES.md allows each.
+
+1. **The default run can show `late 0` for a chain that's late in every round.** Below, in microseconds, rounds stop starting at 499999950, so `survey` finishes its only round with the processor to itself. It shows `worst` 639999960 and `late 0`. With `--for 3600000000`, it shows 1200000000 and `late 1`. The bound and `safe no` are right both times, but beside the first run they look like a loose bound. The report doesn't say that the run was shortened.
+   ```text
+   processor p
+   chain current period 50
+     stage s on p cost 40
+   chain survey period 3600000000 deadline 900000000
+     stage s on p cost 240000000
+   ```
+2. **The choice of unit can decide whether a chain is safe.** Below, in milliseconds, `sense`'s share of 10.67 is rounded down to 10. It ties with `brake`'s and wins, so `stop` is late in all 1,000 rounds. With every time in microseconds, `brake` goes first and both chains are safe.
+   ```text
+   processor p
+   processor q
+   chain sway period 100 deadline 32
+     stage sense on p cost 5
+     stage drive on q cost 10
+   chain stop period 100 deadline 10
+     stage brake on p cost 6
+   ```
+3. **A file that's cut short can be called safe.** `head -c -6 examples/crane.chains` ends in `cost 1` in place of `cost 18..22`, with no line end. It's accepted without a warning, and `trolley` becomes `safe yes` without guards.
+4. **A stage's own lock doesn't lower its bound, even if nothing can preempt it.** Take a stage with period 10 and cost 5, above one with period 100 and cost 20. Both use one lock, and the second holds it for all 20 ticks. It can't take over 25, but its bound is 40, so it's `safe no` with a deadline of 35.
+5. **A chain's figures can depend on chains that share no processor with it.** Declaring an unrelated chain above the crane redraws the crane's costs under the same seed, and `trolley` is late 27 times in place of 28. Beside 2,000 unrelated stages at 95% load, or 4,000 at 75%, the lone chain in item 4 of the first review had its bound without guards rise from 810 to 2800. That wasn't seen beside 1,000 stages or fewer.
+
+### What was tried
+- 40,000 drawn workloads with buses, locks and fixed costs, each run again with its chains reversed, and again below an unrelated workload. No figure changed where the priorities stayed the same, and no bound was larger with guards than without.
+- Nearly two million single processors and buses at up to 95% load, with blocking, against a search with no step limit. No bound was too small, and two were too large, one of which is above. None was loose where shorter periods were more urgent.
+- The time taken by 81 workloads of up to 40,000 stages, with overloads, backlogs, a very long message, periods up to 10^15, and bounds that push each other up. The slowest took 12 s.
+- A trace of 59 million lines, which took 7 s and 2 MB.
+- Seven seeds, including the extremes: costs were even, and independent across stages and seeds. 200 runs of the crane gave the same output.
+- The crane cut short at every byte, 19 odd ways to write a cost, names with emoji, joiners or punctuation, 16 odd command lines, and closed input and output.
