@@ -1,7 +1,7 @@
 # Notes
 
 ## Open questions about the spec
-- Should given shares be allowed to miss their chain's deadline? Any stage may be given any share, but a chain's shares must add up to its deadline (rule 5). For now rule 5 wins: a chain is refused if its given shares add up to more than its deadline, or if every stage has one and they add up to less. So a chain of one stage can be given no share but its deadline.
+None.
 
 ## Rules that must always hold
 1. No stage starts before its predecessor finishes that same round.
@@ -20,7 +20,7 @@
 - A stage is overloaded if it and those above it need more than all of their processor, at their periods and worst costs. The run goes ahead, and the bound is `none` from that stage to the end of its chain. With guards, nothing else gives `none`. A stage counts at its full rate even if an overload earlier in its chain starves it, so a chain below it can get `none` although its delays stay small.
 - A processor "went idle" at a moment when it had finished all that was released before that moment, even if new work is released at that same moment. So two releases can be under a period apart with no unused tick between them.
 - If a chain's given shares use up its deadline, each of its other stages gets 0, which is more urgent than any share that can be given.
-- A chain whose given shares can't add up to its deadline is refused by its `chain` line.
+- A chain whose given shares can't add up to its deadline is refused by its `chain` line. So a chain of one stage can be given no share but its deadline.
 - Each stage's search for a bound has a limit, and the whole analysis has none. If thousands of stages share a processor that's very nearly full, it can take minutes.
 - Lines end in LF or CR LF. A comment with another kind of line break inside it, such as a bare CR, is refused, since it could hide a stage.
 - Shares are whole ticks, and what's rounded off one goes to the next that wasn't given, so a costlier stage's can be a tick smaller. Of two equal shares on a processor, the stage that was declared first is more urgent.
