@@ -166,3 +166,63 @@ test "up to 95% load, the bound is exact however far apart the periods are" (see
     expect bound(kind, stages) == plain_response(kind, stages)
   }
 }
+
+// Draws stages that need up to 95% of a processor, with periods of up to this many digits. The last
+// is the least urgent.
+fn far_apart_stages(digits: Int, edit rng: random.Rng) -> List<Demand> {
+  var stages = List<Demand>(), free = 95
+  for _ in 0..rng.between(2, 8) {
+    period = rng.between(10, 99) * Int(10).pow(rng.below(digits - 1))
+    percent = rng.between(0, free)
+    cost = period * percent / 100 / Int(10).pow(rng.below(2) * rng.below(4))
+    if cost == 0 { continue }
+    free -= (cost * 100).ceil_div(period)
+    stages.push(Demand(period, cost))
+  }
+
+  stages
+}
+
+// Gives some of `higher` the jitter that brings their next release soon after the stage's first
+// round. A backlog then has little time to drain before it's preempted again.
+fn with_near_misses(stage: Demand, higher: [Demand], edit rng: random.Rng) -> List<Demand> {
+  var window = 1
+  loop {
+    needed = stage.blocking + stage.cost + higher.sum(other => released_by(other, window - 1))
+    if needed <= window { break }
+    window = needed
+  }
+
+  var moved = List<Demand>()
+  for other in higher {
+    early = window.round_up(other.period) - window - rng.below(2 * stage.period)
+    moved.push(if early > 0 and rng.chance(0.5) { other.with_jitter(early) } else { other })
+  }
+
+  moved
+}
+
+test "the bound is exact when a backlog is preempted just as it starts to drain" (seed: Int) {
+  var rng = random.new(seed)
+  var stages = far_apart_stages(digits: 6, edit rng)
+  stage = stages.pop() else return
+  for kind in kinds_of(stage, blocking: rng.between(1, 100) * Int(10).pow(rng.below(4))) {
+    higher = with_near_misses(kind, stages, edit rng)
+    expect bound(kind, higher) == plain_response(kind, higher)
+  }
+}
+
+// These busy spells have too many rounds for the textbook search.
+test "up to 95% load, a longer search finds no better bound, with periods of any length" (
+  seed: Int,
+) {
+  var rng = random.new(seed)
+  for _ in 0..20 {
+    var stages = far_apart_stages(digits: 15, edit rng)
+    stage = stages.pop() else continue
+    for kind in kinds_of(stage, blocking: rng.between(1, 100) * Int(10).pow(rng.below(14))) {
+      higher = with_near_misses(kind, stages, edit rng)
+      expect bound(kind, higher) == bound(kind, higher, steps: 10 * max_steps)
+    }
+  }
+}
