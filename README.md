@@ -201,7 +201,7 @@ src/rules.stet says what a run may do, in terms of its events. The machine and i
 
 **Only tested**
 - How close the bounds are to the true worst cases. They're compared with examples from the literature, and with a search that plays every choice of costs for a few small workloads. That search shows that the crane's `trolley` can really take 68 ticks without guards.
-- A single stage's bound is exact on drawn processors and buses, with blocking and without, at loads up to 95% and with periods from 10 to a million. With longer periods, it can be several times too large even at those loads.
+- A single stage's bound is exact on drawn processors and buses, with blocking and without, at loads up to 95% and with periods from 10 to a million. With periods of up to 10^15, a longer search finds no better one.
 - In a trace, `lock` directly follows its `run`, and `unlock` comes before its processor's releases at that time.
 - The shares that weren't given are rounded as if their stages alone were the chain, and a chain is refused for its shares just when they can't add up to its deadline.
 - Each round costs the same with guards as without.

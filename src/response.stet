@@ -107,49 +107,46 @@ pub fn response_time(
   proved require leaves(stage, higher, spare)
   claim responds_within(stage, higher, result - stage.jitter)
 
-  var worst = 0, round = 0, window = least_window(stage, spare), spell: Int = stage.cost
-  var surplus: i128 = 0
+  // The rounds before `round` have room in `cleared`, and `round` has none in less than `window`.
+  var worst = 0, round = 0, cleared = 0, window = least_window(stage, spare)
+  var spell: Int = stage.cost, surplus: i128 = 0
   for other in higher { surplus += other.surplus }
 
-  while steps_left > 0 and window <= max_window {
-    invariant round >= 0 and window >= 1 and spell >= 1
+  loop {
+    invariant round >= 0 and cleared >= 0 and window >= 1 and spell >= 1
     invariant first_rounds_fit(stage, higher, round, worst - stage.jitter)
 
-    steps_left -= 1
+    var next =
+      skip_backlog(stage, higher, round, worst - stage.jitter, edit cleared, edit steps_left)
+    if next == round {
+      if not find_room(stage, higher, round, edit window, edit steps_left) { break }
+      worst = max(worst, window + stage.tail() + stage.jitter - round * stage.period)
+      cleared = window
+      next += 1
+      prove first_rounds_fit(stage, higher, next, worst - stage.jitter)
 
-    // The window grows until it has room for this round.
-    needed = stage.blocking + (round + 1) * stage.cost - stage.tail() + interference(higher, window)
-    if needed > window {
-      window = needed
-      continue
+      // For a stage that has no blocking and no tail, the window is the plain busy spell so far.
+      if stage.blocking == 0 and stage.tail() == 0 {
+        spell = window
+        if spell <= next * stage.period {
+          proof window_closes(stage, higher, next, spell, worst - stage.jitter)
+          return worst
+        }
+      }
     }
 
-    worst = max(worst, window + stage.tail() + stage.jitter - round * stage.period)
-    round += 1
+    window += (next - round) * stage.cost
+    round = next
     prove first_rounds_fit(stage, higher, round, worst - stage.jitter)
 
-    // No round is slower than the worst of those in a plain busy spell. For a stage that has no
-    // blocking and no tail, the window is that spell.
-    is_plain = stage.blocking == 0 and stage.tail() == 0
-    has_closed = if is_plain {
-      window + stage.jitter <= round * stage.period
-    } else {
-      plain_spell_ends(stage, higher, round, edit spell, edit steps_left)
-    }
-
-    if has_closed {
-      proof window_closes(
-        stage,
-        higher,
-        round,
-        if is_plain { window } else { spell },
-        worst - stage.jitter,
-      )
+    // No round is slower than the worst of those in a plain busy spell.
+    if plain_spell_ends(stage, higher, round, edit spell, edit steps_left) {
+      proof window_closes(stage, higher, round, spell, worst - stage.jitter)
       return worst
     }
 
-    // With jitter or blocking, a full processor's window never closes. But once all the periods
-    // line up again, no round is slower than its counterpart so far.
+    // With jitter, a full processor's spell never ends. But once all the periods line up again, no
+    // round is slower than its counterpart so far.
     if higher.all(other => round * stage.period % other.period == 0) {
       proof periods_line_up(stage, higher, spare, round, worst - stage.jitter)
       return worst
@@ -157,14 +154,34 @@ pub fn response_time(
 
     if later_rounds_bound(stage, round, surplus, spare) <= worst { break }
 
-    next = next_round_to_search(stage, higher, round, window, worst - stage.jitter, edit steps_left)
-    window += (next - round + 1) * stage.cost
-    round = next
+    // The rounds so far keep the processor busy until then.
+    window = max(window, spell)
   }
 
   bound = max(i128(worst), later_rounds_bound(stage, round, surplus, spare))
   proof later_rounds_fit(stage, higher, spare, round, bound - stage.jitter)
   bound
+}
+
+// Grows the window until it has room for this round. Returns false if a limit stops it first.
+fn find_room(
+  stage: Demand,
+  higher: [Demand],
+  round: Int,
+  edit window: Int,
+  edit steps_left: Int,
+) -> Bool {
+  proved require window >= 1
+  claim window >= 1 and if result { has_room(stage, higher, round, window) }
+
+  while steps_left > 0 and window <= max_window {
+    steps_left -= 1
+    needed = stage.blocking + (round + 1) * stage.cost - stage.tail() + interference(higher, window)
+    if needed <= window { return true }
+    window = needed
+  }
+
+  false
 }
 
 // Whether a busy spell ends within this many rounds, if it has no blocking and each round counts in
@@ -200,33 +217,36 @@ fn least_window(stage: Demand, spare: Fraction) -> Int {
 }
 
 // Thousands of a quick stage's rounds can pile up behind one long preemption, and then finish in a
-// row. Of the rounds from `first` on that are waiting at the end of `window`, this skips those that
-// it can show to fit by `delay`.
-fn next_round_to_search(
+// row. This looks for a window that's longer than `cleared`, and ends by the time that round
+// `first` is due. Each round that has room in it fits by `delay`, and the result is the next one.
+fn skip_backlog(
   stage: Demand,
   higher: [Demand],
   first: Int,
-  window: Int,
   delay: Int,
+  edit cleared: Int,
   edit steps_left: Int,
 ) -> Int {
-  proved require first >= 0 and window >= 1
-  claim result >= first and every round in first..result { fits_by(stage, higher, round, delay) }
+  proved require first >= 0 and cleared >= 0
+  claim result >= first and cleared >= 0
+  claim every round in first..result { fits_by(stage, higher, round, delay) }
 
-  // The busy window may close after any later round, and the search has to see that.
-  last_waiting = (window + stage.jitter - 1) / stage.period
-  if last_waiting <= first { return first }
-
-  // A look that ends just after another long preemption finds no room, but a shorter one may.
-  var reach = min(first * stage.period + delay - stage.tail(), max_window) - window
-  while reach >= stage.period and steps_left > 0 {
-    invariant window + reach <= first * stage.period + delay - stage.tail() or reach < 0
+  // A look that ends just after another long preemption finds no room, but a shorter one may, even
+  // if it's far less than a period long. A small backlog isn't worth many looks.
+  var reach = min(first * stage.period + delay - stage.tail(), max_window) - cleared
+  var looks = (cleared + stage.jitter - 1) / stage.period - first
+  while reach >= stage.cost and looks > 0 and steps_left > 0 {
+    invariant cleared == old cleared
+    invariant cleared + reach <= first * stage.period + delay - stage.tail() or reach < 0
 
     steps_left -= 1
-    end = window + reach
-    done = (end + stage.tail() - stage.blocking - interference(higher, end)) / stage.cost
+    looks -= 1
+    end = cleared + reach
+    with_room = (end + stage.tail() - stage.blocking - interference(higher, end)) / stage.cost
+    done = min(with_room, end.ceil_div(stage.period))
     if done > first {
-      return min(min(done, last_waiting), last_of_cycle(stage, higher, first))
+      cleared = end
+      return min(done, end_of_cycle(stage, higher, first))
     }
 
     reach /= 2
@@ -235,9 +255,9 @@ fn next_round_to_search(
   first
 }
 
-// The first round, from `first` on, after which all the periods line up. A search can stop there,
-// so it mustn't be skipped.
-fn last_of_cycle(stage: Demand, higher: [Demand], first: Int) -> Int {
+// The first round after `first` at which all the periods line up. A search can stop there, so it
+// mustn't skip past it.
+fn end_of_cycle(stage: Demand, higher: [Demand], first: Int) -> Int {
   claim if first >= 0 { result >= first }
 
   var span: Int = stage.period
@@ -246,7 +266,7 @@ fn last_of_cycle(stage: Demand, higher: [Demand], first: Int) -> Int {
   }
 
   cycle = span / stage.period
-  first + (cycle - 1 - first % cycle)
+  first - first % cycle + cycle
 }
 
 fn interference(stages: [Demand], window: Int) -> Int {
