@@ -1,6 +1,7 @@
 // These tests run the real main on a simulated machine.
 import server/scenarios { CommandResult, run_command }
 import ./samples { bunching }
+import ./workload { max_ticks }
 
 fn with_tool(scene: fn()) {
   scenarios.run(main, autostart: false, files: [("bunching", bunching)], scene)
@@ -711,4 +712,19 @@ test "a quick stage below long ones and a lock gets its true bound" with scenari
 
     """
   expect_output("--for 1", input, stdout)
+}
+
+const cut_short =
+  "The default run was cut short, and may miss late rounds. Set its length with --for."
+
+// Ten stages fill the clock in 922 rounds, so this takes little time to run.
+test "a default run that's cut short says so on its second line" with scenarios {
+  var input = "processor p\nchain c period 1000000000000\n"
+  for n in 0..10 { input.add("stage s{n} on p cost {max_ticks}\n") }
+  with_tool(() => {
+    expect run_command("", input: input).stdout.lines()[..3]
+      == ["Rounds start for 922000000000000 ticks, with seed 1.", cut_short, ""]
+    expect not run_command("--for 922000000000000", input: input).stdout.contains("cut short")
+    expect not run_command("--trace guarded", input: input).stdout.contains("cut short")
+  })
 }
