@@ -1,4 +1,5 @@
 // These tests run the real main on a simulated machine.
+import random
 import server/scenarios { CommandResult, run_command }
 import ./samples { bunching }
 import ./workload { max_ticks }
@@ -726,5 +727,33 @@ test "a default run that's cut short says so on its second line" with scenarios 
       == ["Rounds start for 922000000000000 ticks, with seed 1.", cut_short, ""]
     expect not run_command("--for 922000000000000", input: input).stdout.contains("cut short")
     expect not run_command("--trace guarded", input: input).stdout.contains("cut short")
+  })
+}
+
+// The `rounds` column of a report.
+fn printed_rounds(report: Str) -> List<Int> {
+  report.lines().filter_map(line => {
+    [_, _, _, rounds, "|", ..] = line.words().list() else return none
+    rounds.to_int()
+  })
+}
+
+// The costs are huge, so that it's the clock that cuts these runs short, and they're quick.
+test "a default report warns just when it gives some chain fewer than 1,000 rounds" (seed: Int)
+    with scenarios {
+  var rng = random.new(seed), input = "processor p\n"
+  chain_count = rng.between(1, 3)
+  for chain in 0..chain_count {
+    period = rng.between(1, 4) * 1_000_000_000_000
+    offset = rng.below(2) * rng.below(max_ticks)
+    input.add("chain c{chain} period {period} offset {offset}\n")
+    for stage in 0..rng.between(1, 4) { input.add("stage s{stage} on p cost {max_ticks}\n") }
+  }
+
+  with_tool(() => {
+    report = run_command("", input: input).stdout
+    rounds = printed_rounds(report)
+    expect rounds.size == chain_count
+    expect report.lines()[1] == if rounds.any(count => count < 1000) { cut_short } else { "" }
   })
 }
