@@ -14,6 +14,7 @@ None.
 8. From its release to its finish, less urgent stages run on a round's processor for no longer than its `blocking`.
 9. The report never shows a stage with a share other than the one that it was given.
 10. On each processor, a smaller share has the higher priority, whether it was given or worked out.
+11. A default report that gives any chain fewer than 1,000 rounds says so.
 
 ## Other rules
 - Processors are simulated, on one clock that counts whole ticks, and a handoff between them takes no time.

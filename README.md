@@ -163,6 +163,13 @@ trolley      50        31    1000  |       20     20  20.0     0   yes  |       
 
 It exits with 0 once it has run, even if a chain is late, with 2 if it can't use the input or the options or can't write its output, and with 141 if a pipe is closed early.
 
+### When a figure is in doubt
+If there's no `--for`, and any chain gets fewer than 1,000 rounds, the report's second line is:
+
+    The default run was cut short, and may miss late rounds. Set its length with --for.
+
+`worst` and `late` may then be far below what you'd see in service. The bounds and `safe` don't depend on the run.
+
 ## How it works
 A stage's guard is one timestamp, set a period ahead at each release. The next round waits until then, or until its processor goes idle. The bounds come from busy-window analysis, after Sun and Liu, "Synchronization Protocols in Distributed Real-Time Systems" (1996). Locks follow the immediate priority ceiling protocol, and messages are analyzed after Davis and others, "Controller Area Network (CAN) Schedulability Analysis" (2007).
 
@@ -206,4 +213,5 @@ src/rules.stet says what a run may do, in terms of its events. The machine and i
 - The shares that weren't given are rounded as if their stages alone were the chain, and a chain is refused for its shares just when they can't add up to its deadline.
 - Each round costs the same with guards as without.
 - Runs end, even with a backlog of millions of rounds, and a run that could overflow the clock is refused.
+- A default report says that it was cut short just when it gives some chain fewer than 1,000 rounds.
 - Choosing the default length of a run, and measuring its delays and counts. On generated workloads, the events and the counts are compared with a plain model that goes tick by tick.

@@ -172,6 +172,13 @@ pub fn default_duration(plan: Plan) -> Time {
   duration
 }
 
+// Whether some chain gets fewer rounds than a default run is meant to give it.
+pub fn is_cut_short(plan: Plan, duration: Time) -> Bool {
+  claim result == any task in plan.tasks { task.offset + 999 * task.period >= duration }
+
+  plan.tasks.any(task => task.rounds_before(duration) < default_rounds)
+}
+
 fn is_quick(plan: Plan, duration: Time) -> Bool {
   plan.tasks.sum(task => task.rounds_before(duration)) <= default_max_jobs
 }

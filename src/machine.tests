@@ -211,6 +211,11 @@ test "a default run that's cut short still reaches a late offset" {
   expect default_for("chain quick period 2 {stage}chain slow period 30000 {stage}") > offset
 }
 
+test "a run is cut short if it stops before some chain's 1,000th round" {
+  plan = Plan(parse("processor p\nchain c period 7 offset 5\nstage s on p cost 1"))
+  expect is_cut_short(plan, 5) and is_cut_short(plan, 6998) and not is_cut_short(plan, 6999)
+}
+
 // How many times stages run, if rounds start before this time.
 fn runs_before(workload: Workload, time: Int) -> i128 {
   workload.chains.filter(chain => chain.offset < time).sum(chain => {

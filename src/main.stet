@@ -32,7 +32,7 @@ fn execute(options: Options) {
   if options.trace is some(policy) {
     print_trace(workload, plan, Run { policy, duration, seed: options.seed })
   } else {
-    print_report(workload, plan, duration, options.seed)
+    print_report(workload, plan, duration, options)
   }
 }
 
@@ -42,13 +42,20 @@ fn print_trace(workload: Workload, plan: Plan, run: Run) {
   })
 }
 
-fn print_report(workload: Workload, plan: Plan, duration: Time, seed: Int) {
+fn print_report(workload: Workload, plan: Plan, duration: Time, options: Options) {
   outcomes = parallel.map([Policy.guarded, :immediate], policy => {
-    outcome.measure(workload, plan, Run { policy, duration, seed })
+    outcome.measure(workload, plan, Run { policy, duration, seed: options.seed })
   })
 
+  var heading = "Rounds start for {duration} ticks, with seed {options.seed}.\n"
+  if options.duration is none and machine.is_cut_short(plan, duration) {
+    heading.add(
+      "The default run was cut short, and may miss late rounds. Set its length with --for.\n"
+    )
+  }
+
   tables = report.report(workload, plan, guarded: outcomes[0], immediate: outcomes[1])
-  io.with_stdout(add => add("Rounds start for {duration} ticks, with seed {seed}.\n\n{tables}"))
+  io.with_stdout(add => add("{heading}\n{tables}"))
 }
 
 fn refuse(message: Str) -> u8 { io.report(2, "guarded: {system.unquoted_line(message)}") }
