@@ -757,3 +757,109 @@ test "a default report warns just when it gives some chain fewer than 1,000 roun
     expect report.lines()[1] == if rounds.any(count => count < 1000) { cut_short } else { "" }
   })
 }
+
+test "a report ends by saying that a bound which kept growing was given up" with scenarios {
+  input = """
+    processor p
+    chain c period 100
+      stage read on p cost 36
+      stage plan on p cost 30
+      stage write on p cost 24
+    """
+  stdout = """
+    Rounds start for 300 ticks, with seed 1.
+
+    processor  stages   load
+    p               3  90.0%
+
+                                                    |  guarded               |  immediate
+    chain  stage  processor  cost  share  priority  |    bound  worst  held  |      bound  worst  bunched
+    c      read   p            36     40         3  |       90     36     0  |       none     36        0
+    c      plan   p            30     33         2  |      144     66     0  |       none     66        0
+    c      write  p            24     27         1  |      168     90     0  |       none     90        0
+
+                                     |  guarded                           |  immediate
+    chain  period  deadline  rounds  |    bound  worst  mean  late  safe  |      bound  worst  mean  late  safe
+    c         100       100       3  |      168     90  90.0     0    no  |       none     90  90.0     0    no
+
+    Some immediate bounds may be too large, since their search gave up.
+
+    """
+  expect_output("--for 300", input, stdout)
+}
+
+test "a bound that's loose but settled brings no warning" with scenarios {
+  input = """
+    processor p
+    chain c period 100
+      stage read on p cost 30
+      stage plan on p cost 25
+      stage write on p cost 20
+    """
+  stdout = """
+    Rounds start for 300 ticks, with seed 1.
+
+    processor  stages   load
+    p               3  75.0%
+
+                                                    |  guarded               |  immediate
+    chain  stage  processor  cost  share  priority  |    bound  worst  held  |      bound  worst  bunched
+    c      read   p            30     40         3  |       75     30     0  |        565     30        0
+    c      plan   p            25     33         2  |      120     55     0  |        790     55        0
+    c      write  p            20     27         1  |      140     75     0  |        810     75        0
+
+                                     |  guarded                           |  immediate
+    chain  period  deadline  rounds  |    bound  worst  mean  late  safe  |      bound  worst  mean  late  safe
+    c         100       100       3  |      140     75  75.0     0    no  |        810     75  75.0     0    no
+
+    """
+  expect_output("--for 300", input, stdout)
+}
+
+const guarded_gave_up = "Some guarded bounds may be too large, since their search gave up."
+const immediate_gave_up = "Some immediate bounds may be too large, since their search gave up."
+
+// A longer search settles at 276187.
+const slow_to_settle = """
+  processor p
+  chain c period 779
+    stage read on p cost 251
+    stage plan on p cost 239
+    stage write on p cost 133
+
+  """
+
+test "a bound that would settle after too many raises is said to be given up" with scenarios {
+  with_tool(() => {
+    report = run_command("--for 1", input: slow_to_settle).stdout
+    expect report.ends_with(" no\n\n{immediate_gave_up}\n")
+    expect not run_command("--for 1 --trace immediate", input: slow_to_settle).stdout
+      .contains("gave")
+  })
+}
+
+// A longer search gives the last chain 1601656.
+const nearly_full = """
+  processor p
+  chain a period 264615 deadline 1
+    stage s on p cost 54041
+  chain b period 690561 deadline 2
+    stage s on p cost 137624
+  chain c period 339209 deadline 3
+    stage s on p cost 49783
+  chain d period 135854 deadline 4
+    stage s on p cost 31324
+  chain e period 129601 deadline 5
+    stage s on p cost 19228
+  chain f period 104163 deadline 5000000
+    stage s on p cost 7370
+
+  """
+
+test "bounds from the looser formula are said to be given up, and are still safe" with scenarios {
+  with_tool(() => {
+    result = run_command("--for 1", input: nearly_full)
+    expect result.stdout.ends_with(" yes\n\n{guarded_gave_up}\n{immediate_gave_up}\n")
+    expect result.exit_code == 0
+  })
+}
