@@ -1,7 +1,8 @@
 // These tests run the real main on a simulated machine.
 import random
 import server/scenarios { CommandResult, run_command }
-import ./samples { bunching }
+import ./samples { any_workload, bunching, text_of }
+import ./textbook { plain_bounds }
 import ./workload { max_ticks }
 
 fn with_tool(scene: fn()) {
@@ -861,5 +862,35 @@ test "bounds from the looser formula are said to be given up, and are still safe
     result = run_command("--for 1", input: nearly_full)
     expect result.stdout.ends_with(" yes\n\n{guarded_gave_up}\n{immediate_gave_up}\n")
     expect result.exit_code == 0
+  })
+}
+
+// One of the stage table's two `bound` columns.
+fn printed_bounds(report: Str, policy: Policy) -> List<Int?> {
+  stage_table = report.split_text("\n\n").get(2) else panic("the report has three tables")
+  stage_table.lines()[2..].map(line => {
+    line.split('|').get(1 + Int(policy))?.words().first()?.to_int()
+  })
+}
+
+test "the bounds are those of a search with no limit, unless the report says otherwise" (seed: Int)
+    with scenarios {
+  workload = any_workload(seed)
+  plan = Plan(workload)
+  with_tool(() => {
+    report = run_command("--for 1", input: text_of(workload)).stdout
+    for (policy, warning) in [
+      (Policy.guarded, guarded_gave_up),
+      (Policy.immediate, immediate_gave_up),
+    ] {
+      if report.contains(warning) {
+        // It's no false alarm, since a search that's this short reaches none of the limits.
+        expect plain_bounds(plan, policy, most_ticks: 300, most_rounds: 300) is none
+      } else {
+        printed = printed_bounds(report, policy)
+        largest = printed.map(bound => bound else 0).max() else 0
+        expect plain_bounds(plan, policy, most_ticks: largest) == printed
+      }
+    }
   })
 }

@@ -1,5 +1,6 @@
 import random
 import ./load { Load }
+import ./textbook { plain_response, released_by }
 import ./workload { max_ticks }
 
 fn bound(stage: Demand, higher: [Demand], steps: Size = max_steps) -> i128 {
@@ -93,10 +94,6 @@ fn played_response(stage: Demand, higher: [Demand]) -> Int {
   worst
 }
 
-fn released_by(stage: Demand, now: Int) -> Int {
-  ((now + stage.jitter) / stage.period + 1) * stage.cost
-}
-
 // The same stage on a processor and on a bus, with blocking and without.
 fn kinds_of(stage: Demand, blocking: Ticks) -> List<Demand> {
   [(0, false), (blocking, false), (0, true), (blocking, true)].map(((ticks, is_message)) => {
@@ -121,32 +118,6 @@ test "the bound is the worst case, and is no less if the search is cut short" (s
     played = played_response(kind, stages)
     expect bound(kind, stages) == played
     for steps in 0..12 { expect bound(kind, stages, steps) >= played }
-  }
-}
-
-// The textbook search, which visits every round of the busy window, however many there are.
-fn plain_response(stage: Demand, higher: [Demand]) -> Int {
-  var worst = 0, rounds = 1, window = 1, begin = 0
-  loop {
-    needed =
-      stage.blocking + rounds * stage.cost + higher.sum(other => released_by(other, window - 1))
-    if needed > window {
-      window = needed
-      continue
-    }
-
-    // A message begins once all that has been released ahead of it is done.
-    while stage.is_message {
-      ahead =
-        stage.blocking + (rounds - 1) * stage.cost + higher.sum(other => released_by(other, begin))
-      if ahead <= begin { break }
-      begin = ahead
-    }
-
-    finish = if stage.is_message { begin + stage.cost } else { window }
-    worst = max(worst, finish + stage.jitter - (rounds - 1) * stage.period)
-    if window + stage.jitter <= rounds * stage.period { return worst }
-    rounds += 1
   }
 }
 

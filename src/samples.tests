@@ -88,3 +88,29 @@ pub fn every_kind(workload: Workload, seed: Int) -> Workload {
 }
 
 pub fn any_workload(seed: Int) -> Workload { every_kind(small_workload(seed), seed) }
+
+// The input that declares this workload.
+pub fn text_of(workload: Workload) -> Text {
+  var text = ""
+  for processor in workload.processors {
+    text.add("{if processor.is_bus { "bus" } else { "processor" }} {processor.name}\n")
+    for lock in processor.locks { text.add("lock {lock} on {processor.name}\n") }
+  }
+
+  for chain in workload.chains {
+    text.add("chain {chain.name} period {chain.period}")
+    text.add(" deadline {chain.deadline} offset {chain.offset}\n")
+    for stage in chain.stages {
+      processor = workload.processors[stage.processor]
+      text.add("stage {stage.name} on {processor.name} cost {stage.cost}")
+      if stage.lock_use is some(use) {
+        text.add(" uses {processor.locks[use.lock]} for {use.ticks}")
+      }
+
+      if stage.share is some(share) { text.add(" share {share}") }
+      text.add("\n")
+    }
+  }
+
+  text
+}
