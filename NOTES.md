@@ -15,6 +15,7 @@ None.
 9. The report never shows a stage with a share other than the one that it was given.
 10. On each processor, a smaller share has the higher priority, whether it was given or worked out.
 11. A default report that gives any chain fewer than 1,000 rounds says so.
+12. Unless the report says that their search gave up, the bounds are those that a search with no limit would give.
 
 ## Other rules
 - Processors are simulated, on one clock that counts whole ticks, and a handoff between them takes no time.
@@ -31,8 +32,8 @@ None.
 - A bus can't have a processor's name. Two locks can't share a name, even on different processors, but a lock can have the name of anything else.
 - A cost is at least one tick, and a run never goes outside a declared range.
 - Each stage's bound supposes the worst alignment with the others, so offsets affect only what's observed.
-- A stage's worst case is searched for exactly, for up to 10,000 steps. After that a looser formula takes over, which is still safe. That happens on a processor or a bus that's very nearly full, a little sooner for a message or a stage with blocking, and, without guards, in workloads of thousands of stages.
-- Without guards, a bound is also `none` if it's still growing after it has been raised 300 times, or if the stage or a more urgent one on its processor follows a stage whose finishing time can vary by more than 2^61 ticks or has no bound.
+- A `none` that an overload accounts for isn't giving up, even if that bound would also have kept growing. Without guards, an overload accounts for the rest of its chain, every stage below one of those, the rest of their chains, and so on.
+- Without guards, once the looser formula has raised a bound, the report says that the search gave up, even if an exact search raises that bound further.
 - A run that could overflow the 64-bit clock is refused.
 - A load is at worst costs, and is rounded up, so an overload never shows as 100.0%.
 - In a trace, events at the same time list every unlock and finish before any release. An unlock comes before its own processor's finish, and a `lock` directly follows its round's first `run`. Releases at the same time aren't in order of priority.

@@ -170,6 +170,23 @@ If there's no `--for`, and any chain gets fewer than 1,000 rounds, the report's 
 
 `worst` and `late` may then be far below what you'd see in service. The bounds and `safe` don't depend on the run.
 
+If a limit on the search left a bound unsettled, the report ends with a blank line, and then whichever of these apply:
+
+    Some guarded bounds may be too large, since their search gave up.
+    Some immediate bounds may be too large, since their search gave up.
+
+| Limit | What happens past it |
+|-|-|
+| 10,000 steps in one search for a stage's worst case, which matters on a processor or a bus that's nearly full | A looser formula gives the bound |
+| A busy spell of 2^61 ticks | The same |
+| Without guards, 500 million visits to more urgent stages in all, by searches for a bound that was already found once. It matters among thousands of stages | The same, for all such searches that are left |
+| Without guards, 300 raises of one bound, as bounds push each other up | The bound is `none` |
+| Without guards, a spread of 2^61 ticks in a stage's finishing time | The next stage's bound is `none` |
+
+Without guards, a `none` spreads to the rest of its chain, and to every stage below one of those. A `none` that's due to an overload isn't giving up.
+
+A finite bound holds either way, and none of these lines changes `safe` or the exit code, or is in a trace. A settled bound can still be above any real delay, since it supposes that every stage meets its worst case in the same round.
+
 ## How it works
 A stage's guard is one timestamp, set a period ahead at each release. The next round waits until then, or until its processor goes idle. The bounds come from busy-window analysis, after Sun and Liu, "Synchronization Protocols in Distributed Real-Time Systems" (1996). Locks follow the immediate priority ceiling protocol, and messages are analyzed after Davis and others, "Controller Area Network (CAN) Schedulability Analysis" (2007).
 

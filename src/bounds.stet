@@ -7,16 +7,25 @@ import ./gate { Policy }
 import ./load { Fraction, Load, whole }
 import ./plan { Plan, Task }
 import ./response {
-  Demand, Jitter, Multiple, is_common_multiple, leaves, leaves_over, steady_work, max_steps,
-  responds_within, response_time,
+  Demand, Jitter, Multiple, Response, is_common_multiple, leaves, leaves_over, steady_work,
+  max_steps, responds_within, response_time,
 }
 
-// Without guards, bounds can push each other up forever. One that has grown this often is given up.
-const max_raises = 300
+data Limits {
+  steps: Size = max_steps,  // in each search for one stage's response
 
-// Raising thousands of bounds by exact search can take hours. So once those searches have visited
-// this many stages in all, the rest use just the looser formula.
-const max_effort = 500_000_000
+  // Without guards, bounds can push each other up forever. Each may grow only this often.
+  raises: Size = 300,
+
+  // Raising thousands of bounds by exact search can take hours. So once those searches have visited
+  // this many stages in all, the rest use just the looser formula.
+  effort: Size = 500_000_000,
+}
+
+pub data Bounds {
+  by_task: List<i128?>,  // none where no finite bound was found
+  gave_up: Bool,         // a limit on the search may have left some of them too large, or none
+}
 
 // What an analysis supposes of each processor's stages, in order of priority.
 pub spec data Demands { ranked: List<List<Demand>> }
@@ -115,14 +124,13 @@ spec fn are_finite_unless_overloaded(plan: Plan, bounds: [i128?]) -> Bool {
   }
 }
 
-// Returns a bound for each of the plan's tasks, or none where no finite bound was found.
-pub fn finish_bounds(plan: Plan, policy: Policy) -> List<i128?> {
-  claim result.size == plan.tasks.size and are_sound(plan, policy, result)
-  claim if policy == :guarded { are_finite_unless_overloaded(plan, result) }
+pub fn finish_bounds(plan: Plan, policy: Policy) -> Bounds {
+  claim result.by_task.size == plan.tasks.size and are_sound(plan, policy, result.by_task)
+  claim if policy == :guarded { are_finite_unless_overloaded(plan, result.by_task) }
 
   match policy {
-    :guarded => guarded_bounds(plan)
-    :immediate => immediate_bounds(plan, max_effort)
+    :guarded => guarded_bounds(plan, Limits {})
+    :immediate => immediate_bounds(plan, Limits {})
   }
 }
 
@@ -173,13 +181,14 @@ fn spare_fractions(demands: [Demand]) -> List<Fraction> {
 // While a processor stays busy, guards make every stage on it periodic, whatever happens upstream.
 // So each stage is bounded by itself. The time that a round is held needn't be added: if the round
 // before was released by its latest time, then this one's guard passes by its own latest time.
-fn guarded_bounds(plan: Plan) -> List<i128?> {
-  claim are_sound(plan, :guarded, result) and are_finite_unless_overloaded(plan, result)
+fn guarded_bounds(plan: Plan, limits: Limits) -> Bounds {
+  claim are_sound(plan, :guarded, result.by_task)
+  claim are_finite_unless_overloaded(plan, result.by_task)
 
   demands = periodic_demands(plan)
   spec supposed = Demands { ranked: demands }
   spares = demands.map(ranked => spare_fractions(ranked))
-  var bounds = List<i128?>(), latest: i128? = 0
+  var bounds = List<i128?>(), latest: i128? = 0, gave_up = false
   for index, task in plan.tasks {
     invariant bounds.size == index and (index == 0 or latest == bounds[index - 1])
     invariant every done in 0..index { supposed.justify_one(plan, :guarded, bounds, done) }
@@ -188,9 +197,11 @@ fn guarded_bounds(plan: Plan) -> List<i128?> {
     if task.is_first() { latest = 0 }
     if latest is some(release) and spares[task.processor].get(task.priority) is some(spare) {
       ranked = demands[task.processor]
-      var steps_left = max_steps
-      latest = release
-        + response_time(ranked[task.priority], ranked[..task.priority], spare, edit steps_left)
+      var steps_left: Int = limits.steps
+      response =
+        response_time(ranked[task.priority], ranked[..task.priority], spare, edit steps_left)
+      latest = release + response.time
+      if not response.is_exact { gave_up = true }
     } else {
       latest = none
     }
@@ -198,7 +209,7 @@ fn guarded_bounds(plan: Plan) -> List<i128?> {
     bounds.push(latest)
   }
 
-  bounds
+  Bounds { by_task: bounds, gave_up }
 }
 
 // What's known so far of one processor, when there are no guards. Its lists are by priority.
@@ -218,14 +229,18 @@ type Estimate {
 
 // Without guards, the spread of a stage's finishing times is its successor's jitter, which delays
 // less urgent stages, and so on. Bounds start low, and are raised until they all hold together.
-fn immediate_bounds(plan: Plan, effort: Size) -> List<i128?> {
-  claim are_sound(plan, :immediate, result)
+fn immediate_bounds(plan: Plan, limits: Limits) -> Bounds {
+  claim are_sound(plan, :immediate, result.by_task)
 
-  var estimates = periodic_demands(plan).map(demands => Estimate(demands))
+  // A stage that an overload reaches isn't searched, so no limit is blamed for its lack of a bound.
+  demands = periodic_demands(plan)
+  spares = demands.map(ranked => spare_fractions(ranked))
+  clear = clear_of_overloads(plan, spares.map(fractions => fractions.size))
+  var estimates = List.filled_by(demands.size, at => Estimate(demands[at], spares[at][..clear[at]]))
   var bounds = List<i128?>.filled(plan.tasks.size, 0), raises = List.filled(plan.tasks.size, 0)
   earliest = earliest_releases(plan)
 
-  var is_settled = false, effort_left: Int = effort
+  var is_settled = false, gave_up = false, effort_left: Int = limits.effort
   while not is_settled {
     // A pass that raises no jitter leaves no bound stale.
     invariant if is_settled { are_fresh(plan, estimates, bounds, plan.tasks.size) }
@@ -239,16 +254,20 @@ fn immediate_bounds(plan: Plan, effort: Size) -> List<i128?> {
       if not estimates[task.processor].is_stale[task.priority] { continue }
 
       is_repeat = raises[index] > 0
-      steps = if is_repeat and effort_left <= 0 { 0 } else { max_steps }
-      var steps_left = steps
+      steps = if is_repeat and effort_left <= 0 { 0 } else { limits.steps }
+      var steps_left: Int = steps
       response = estimates[task.processor].refresh(task.priority, edit steps_left)
       if is_repeat { effort_left -= (steps - steps_left) * task.priority }
 
-      found = response.map(time => earliest[index] + time)
+      found = response.map(searched => earliest[index] + searched.time)
       if found is some(bound) and bound <= known { continue }
 
       raises[index] += 1
-      bounds[index] = if raises[index] <= max_raises { found } else { none }
+      bounds[index] = if raises[index] <= limits.raises { found } else { none }
+
+      // A bound that's too large raises others, so the doubt stays even if it's overtaken later.
+      is_exact = bounds[index] is not none and response is some(searched) and searched.is_exact
+      if not is_exact and task.priority < clear[task.processor] { gave_up = true }
       if task.is_last { continue }
 
       next = plan.tasks[index + 1]
@@ -264,7 +283,26 @@ fn immediate_bounds(plan: Plan, effort: Size) -> List<i128?> {
   }
 
   proof settled_bounds_are_sound(plan, estimates, bounds)
-  bounds
+  Bounds { by_task: bounds, gave_up }
+}
+
+// How many of each processor's most urgent stages no overload reaches, given how many fit on it.
+// Without guards, an overload reaches the next stage of its chain, and every stage below that one.
+fn clear_of_overloads(plan: Plan, fitting: [Size]) -> List<Size> {
+  var counts = copy fitting, is_settled = false
+  while not is_settled {
+    is_settled = true
+    for index, task in plan.tasks {
+      if task.is_last or task.priority < counts[task.processor] { continue }
+      next = plan.tasks[index + 1]
+      if next.priority < counts[next.processor] {
+        counts[next.processor] = next.priority
+        is_settled = false
+      }
+    }
+  }
+
+  counts
 }
 
 // How soon after the start of a round each task can be released.
@@ -284,32 +322,33 @@ fn earliest_releases(plan: Plan) -> List<i128> {
   releases
 }
 
-fn Estimate.new(demands: [Demand]) -> Estimate {
+fn Estimate.new(demands: [Demand], spares: [Fraction]) -> Estimate {
+  proved require are_spares(demands, spares)
   claim result.demands == demands and every is_stale in result.is_stale { is_stale }
 
   Estimate {
     demands,
-    spares: spare_fractions(demands),
+    spares,
     is_stale: List.filled(demands.size, true),
     responses: proof_only(demands.map(_ => i128(0))),
   }
 }
 
 // Works out a stage's response time again.
-fn Estimate.refresh(edit self, priority: Size, edit steps_left: Int) -> i128? {
+fn Estimate.refresh(edit self, priority: Size, edit steps_left: Int) -> Response? {
   claim @demands == old @demands and @spares == old @spares
   claim priority < @demands.size and @is_stale == (old @is_stale).with_item_at(priority, false)
-  claim if result is some(time) {
-    priority < @spares.size and @responses == (old @responses).with_item_at(priority, time)
+  claim if result is some(found) {
+    priority < @spares.size and @responses == (old @responses).with_item_at(priority, found.time)
   } else {
     @responses == old @responses
   }
 
   @is_stale[priority] = false
   spare = try @spares.get(priority)
-  time = response_time(@demands[priority], @demands[..priority], spare, edit steps_left)
-  @responses = proof_only(@responses.with_item_at(priority, time))
-  time
+  response = response_time(@demands[priority], @demands[..priority], spare, edit steps_left)
+  @responses = proof_only(@responses.with_item_at(priority, response.time))
+  response
 }
 
 // A stage with no limit on its jitter can arrive in a burst of any size, so that neither it nor any

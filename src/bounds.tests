@@ -1,13 +1,14 @@
 import ./machine { Run, simulate }
 import ./parse { parse }
 import ./samples
+import ./textbook { plain_bounds }
 import ./workload { max_ticks }
 import ./worst_case { tiny_workload, worst_delays }
 
 fn bounds_of(text: Str, policy: Policy) -> Text { shown(finish_bounds(Plan(parse(text)), policy)) }
 
-fn shown(bounds: [i128?]) -> Text {
-  bounds.map(found => if found is some(bound) { "{bound}" } else { "none" }).join(" ")
+fn shown(bounds: Bounds) -> Text {
+  bounds.by_task.map(found => if found is some(bound) { "{bound}" } else { "none" }).join(" ")
 }
 
 test "the paper's example" {
@@ -96,7 +97,7 @@ test "the largest periods and costs" {
 test "no stage finishes later than its bound" (seed: Int) {
   plan = Plan(samples.any_workload(seed))
   for policy in Policy.all {
-    bounds = finish_bounds(plan, policy)
+    bounds = finish_bounds(plan, policy).by_task
     simulate(plan, Run { policy, duration: 2000, seed }, event => {
       task = plan.tasks[event.task]
       if event.action is :finish and bounds[event.task] is some(bound) {
@@ -108,15 +109,15 @@ test "no stage finishes later than its bound" (seed: Int) {
 
 test "running out of effort never lowers a bound" (seed: Int, effort: u8) {
   plan = Plan(samples.any_workload(seed))
-  exact = immediate_bounds(plan, max_effort)
-  for index, found in immediate_bounds(plan, effort) {
+  exact = immediate_bounds(plan, Limits {}).by_task
+  for index, found in immediate_bounds(plan, Limits { effort }).by_task {
     if found is some(loose) { expect exact[index] is some(bound) and bound <= loose }
   }
 }
 
 test "with guards, only an overload at or before a stage leaves it without a bound" (seed: Int) {
   plan = Plan(samples.any_workload(seed))
-  bounds = finish_bounds(plan, :guarded)
+  bounds = finish_bounds(plan, :guarded).by_task
   all_periods = 2_329_089_562_800  // the least common multiple of 1 to 30
   for index, task in plan.tasks {
     rivals = plan.tasks.filter(
@@ -171,7 +172,7 @@ test "that holds too where a run's last round is its slowest" { check_worst_case
 fn check_worst_cases(seed: Int) {
   plan = Plan(samples.every_kind(tiny_workload(seed), seed))
   for policy in Policy.all {
-    bounds = finish_bounds(plan, policy)
+    bounds = finish_bounds(plan, policy).by_task
     expect policy == :immediate or bounds.all(bound => bound is not none)
 
     // Without guards a stage may have no bound, and then the search has to stop somewhere.
@@ -264,4 +265,61 @@ const shared_crane: Str = embed "../examples/shared.chains"
 
 test "the README's example of a bus and a lock" {
   expect bounds_of(shared_crane, each(Policy.all)) == "30 43 51 26 14"
+}
+
+test "whichever limit changes a bound, the search is said to have given up" (seed: Int, small: u8) {
+  plan = Plan(samples.any_workload(seed))
+  limits =
+    each(Limits { steps: small % 16 }, Limits { raises: small % 8 }, Limits { effort: small })
+  for policy in Policy.all {
+    bounds = if policy == :guarded {
+      guarded_bounds(plan, limits)
+    } else {
+      immediate_bounds(plan, limits)
+    }
+
+    if bounds.gave_up { continue }
+    found = bounds.by_task.map(bound => bound.map(ticks => Int(ticks)))
+    expect plain_bounds(plan, policy, most_ticks: found.map(bound => bound else 0).max() else 0)
+      == found
+  }
+}
+
+// The bounds of c keep growing. An overload comes down a ladder of this many processors, against
+// the order in which they're declared, and ends above c, on its processor, or on another.
+fn gives_up_beside_overload(rungs: Int, last: Str) -> Bool {
+  var text = "processor p\nprocessor other\n"
+  for rung in 0..rungs { text.add("processor r{rung}\n") }
+  text.add("chain c period 1000\n")
+  text.add("stage read on p cost 360\nstage plan on p cost 300\nstage write on p cost 240\n")
+  for rung in 0..rungs {
+    text.add("chain down{rung} period 1000 deadline 3\n")
+    text.add("stage a on r{rung} cost {if rung == rungs - 1 { 1001 } else { 1 }} share 2\n")
+    text.add("stage b on {if rung == 0 { "{last}" } else { "r{rung - 1}" }} cost 1 share 1\n")
+  }
+
+  finish_bounds(Plan(parse(text)), :immediate).gave_up
+}
+
+// A bound that an overload takes away isn't given up, however late the overload gets to it.
+test gives_up_beside_overload {
+  1, "other"   => true
+  1, "p"       => false
+  400, "other" => true
+  400, "p"     => false
+}
+
+// Each stage can be blocked for 10^15 ticks, so the spread passes 2^61 after 2,306 of them.
+test "a spread that's too wide is given up, unless the next stage is overloaded anyway" {
+  is_overloaded = each(false, true)
+  var text = "processor last\n", chain = "chain c period 10\n"
+  for n in 0..2306 {
+    text.add("bus b{n}\nchain flood{n} period {max_ticks}\nstage s on b{n} cost {max_ticks}\n")
+    chain.add("stage s{n} on b{n} cost 1\n")
+  }
+
+  chain.add("stage end on last cost {if is_overloaded { 11 } else { 1 }}")
+  bounds = finish_bounds(Plan(parse(text + chain)), :immediate)
+  expect bounds.by_task.last_items(2) == [i128(2306) * max_ticks, none]
+  expect bounds.gave_up == not is_overloaded
 }

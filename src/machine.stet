@@ -76,7 +76,7 @@ pub fn simulate<E>(
 
   // No round finishes later than the bound that's calculated for it.
   claim if succeeds and finish_bounds(plan, run.policy) returns bounds {
-    keeps_within(result, bounds)
+    keeps_within(result, bounds.by_task)
   }
 
   // No round waits for less urgent work for longer than the blocking that's calculated for it.

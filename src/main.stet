@@ -43,7 +43,7 @@ fn print_trace(workload: Workload, plan: Plan, run: Run) {
 }
 
 fn print_report(workload: Workload, plan: Plan, duration: Time, options: Options) {
-  outcomes = parallel.map([Policy.guarded, :immediate], policy => {
+  findings = parallel.map([Policy.guarded, :immediate], policy => {
     outcome.measure(workload, plan, Run { policy, duration, seed: options.seed })
   })
 
@@ -54,7 +54,7 @@ fn print_report(workload: Workload, plan: Plan, duration: Time, options: Options
     )
   }
 
-  tables = report.report(workload, plan, guarded: outcomes[0], immediate: outcomes[1])
+  tables = report.report(workload, plan, guarded: findings[0], immediate: findings[1])
   io.with_stdout(add => add("{heading}\n{tables}"))
 }
 

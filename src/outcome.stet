@@ -1,5 +1,5 @@
 // What was calculated and what was observed for each stage, under one policy.
-import ./bounds { finish_bounds }
+import ./bounds { Bounds, finish_bounds }
 import ./gate { Time }
 import ./machine { Run, simulate }
 import ./plan { Plan }
@@ -16,27 +16,34 @@ pub data Outcome {
   bunched: Int = 0,  // releases that a guard would have held
 }
 
-// Returns an outcome for each of the plan's tasks.
-pub fn measure(workload: Workload, plan: Plan, run: Run) -> List<Outcome> {
+pub data Findings {
+  outcomes: List<Outcome>,  // one for each of the plan's tasks
+  gave_up: Bool,            // whether the search for their bounds did
+}
+
+pub fn measure(workload: Workload, plan: Plan, run: Run) -> Findings {
   // Each task's bound is the one that was calculated for it, under this run's policy.
   claim if succeeds { has_bounds(result, finish_bounds(plan, run.policy)) }
 
   // No delay is reported beside a bound that it breaks.
   claim if succeeds {
-    every outcome in result {
+    every outcome in result.outcomes {
       if outcome.bound is some(bound) { outcome.worst_delay <= bound }
     }
   }
 
   bounds = finish_bounds(plan, run.policy)
   observed = observe(workload, plan, run)
-  outcomes =
-    List.filled_by(bounds.size, index => Outcome { ..observed[index], bound: bounds[index] })
+  outcomes = List.filled_by(bounds.by_task.size, index => Outcome {
+    ..observed[index],
+    bound: bounds.by_task[index],
+  })
+
   if not outcomes.all(outcome => outcome.is_within_bound()) {
     panic("a delay is over its bound, so it was measured wrongly")
   }
 
-  outcomes
+  Findings { outcomes, gave_up: bounds.gave_up }
 }
 
 // Runs the plan, and returns outcomes that have no bounds yet.
@@ -61,9 +68,10 @@ fn observe(workload: Workload, plan: Plan, run: Run) -> List<Outcome> {
   outcomes
 }
 
-spec fn has_bounds(outcomes: [Outcome], bounds: [i128?]) -> Bool {
-  outcomes.size == bounds.size
-    and every index, outcome in outcomes { outcome.bound == bounds[index] }
+spec fn has_bounds(findings: Findings, bounds: Bounds) -> Bool {
+  findings.gave_up == bounds.gave_up
+    and findings.outcomes.size == bounds.by_task.size
+    and every index, outcome in findings.outcomes { outcome.bound == bounds.by_task[index] }
 }
 
 fn Outcome.is_within_bound(self) -> Bool {

@@ -10,7 +10,7 @@ test "agrees with counts taken from the model's events" (seed: Int, duration: u8
   for policy in Policy.all {
     run = Run { policy, duration, seed }
     events = model.events_of(plan, run)
-    for index, outcome in measure(workload, plan, run) {
+    for index, outcome in measure(workload, plan, run).outcomes {
       chain = workload.chains[plan.tasks[index].chain]
       own = events.filter(event => event.task == index)
       arrivals = own.filter(event => event.action is :arrive)
@@ -19,7 +19,7 @@ test "agrees with counts taken from the model's events" (seed: Int, duration: u8
         .map(event => event.time - chain.offset - event.round * chain.period)
 
       expect outcome == Outcome {
-        bound: finish_bounds(plan, policy)[index],
+        bound: finish_bounds(plan, policy).by_task[index],
         rounds: delays.size,
         worst_delay: delays.max() else 0,
         total_delay: delays.sum(),
@@ -49,7 +49,7 @@ test "delays stay within bounds when tiny and huge times are mixed" (seed: Int) 
   plan = Plan(workload)
   for policy in Policy.all {
     duration = 10 * max_ticks
-    for index, outcome in measure(workload, plan, Run { policy, duration, seed }) {
+    for index, outcome in measure(workload, plan, Run { policy, duration, seed }).outcomes {
       expect outcome.rounds == plan.tasks[index].rounds_before(duration)
       if outcome.bound is some(bound) { expect outcome.worst_delay <= bound }
     }

@@ -3,19 +3,22 @@ import unicode { Align }
 import ./blocking { blocking_times }
 import ./load { Load }
 import ./machine { Event }
-import ./outcome { Outcome }
+import ./outcome { Findings, Outcome }
 import ./plan { Plan }
 import ./workload { Workload }
 
 type Row = List<Text>
 
-// `guarded` and `immediate` have an outcome for each of the plan's tasks.
-pub fn report(workload: Workload, plan: Plan, guarded: [Outcome], immediate: [Outcome]) -> Text {
-  [
+pub fn report(workload: Workload, plan: Plan, guarded: Findings, immediate: Findings) -> Text {
+  var sections: List<Text> = [
     processor_table(workload, plan),
-    stage_table(workload, plan, guarded, immediate),
-    chain_table(workload, plan, guarded, immediate),
-  ].join("\n")
+    stage_table(workload, plan, guarded.outcomes, immediate.outcomes),
+    chain_table(workload, plan, guarded.outcomes, immediate.outcomes),
+  ]
+
+  doubts = doubt_line("guarded", guarded) + doubt_line("immediate", immediate)
+  if not doubts.is_empty() { sections.push(doubts) }
+  sections.join("\n")
 }
 
 // TIME PROCESSOR ACTION CHAIN STAGE ROUND, with rounds counted from 1.
@@ -91,6 +94,11 @@ fn chain_table(workload: Workload, plan: Plan, guarded: [Outcome], immediate: [O
   }
 
   format(rows, name_columns: 1)
+}
+
+fn doubt_line(policy: Str, findings: Findings) -> Text {
+  if not findings.gave_up { return "" }
+  "Some {policy} bounds may be too large, since their search gave up.\n"
 }
 
 fn delay_cells(outcome: Outcome) -> Row {

@@ -16,7 +16,8 @@ test safe_cell {
 test "a chain is called safe only by its own bound, and is then never late" (seed: Int) {
   workload = samples.any_workload(seed)
   plan = Plan(workload)
-  outcomes = Policy.all.map(policy => measure(workload, plan, Run { policy, duration: 200, seed }))
+  outcomes =
+    Policy.all.map(policy => measure(workload, plan, Run { policy, duration: 200, seed }).outcomes)
   lines = chain_table(workload, plan, outcomes[0], outcomes[1])
   rows = lines.lines()[2..].map(line => headings(line))
   expect rows.size == workload.chains.size

@@ -95,6 +95,9 @@ pub spec fn leaves_over(stage: Demand, higher: [Demand], spare: Int, span: Int) 
 // exact search stops after this many steps, and a looser formula covers the rounds that are left.
 pub const max_steps = 10_000
 
+// If `time` isn't exact, a limit stopped the search, and it may be too large.
+pub data Response { time: i128, is_exact: Bool }
+
 // Bounds the time from a round's earliest possible release to its finish. `spare` is what `higher`
 // leaves of the processor, and that has to be enough for the stage. Each step of the search
 // is taken from `steps_left`.
@@ -103,9 +106,9 @@ pub fn response_time(
   higher: [Demand],
   spare: Fraction,
   edit steps_left: Int,
-) -> i128 {
+) -> Response {
   proved require leaves(stage, higher, spare)
-  claim responds_within(stage, higher, result - stage.jitter)
+  claim responds_within(stage, higher, result.time - stage.jitter)
 
   // The rounds before `round` have room in `cleared`, and `round` has none in less than `window`.
   var worst = 0, round = 0, cleared = 0, window = least_window(stage, spare)
@@ -130,7 +133,7 @@ pub fn response_time(
         spell = window
         if spell <= next * stage.period {
           proof window_closes(stage, higher, next, spell, worst - stage.jitter)
-          return worst
+          return Response { time: worst, is_exact: true }
         }
       }
     }
@@ -142,14 +145,14 @@ pub fn response_time(
     // No round is slower than the worst of those in a plain busy spell.
     if plain_spell_ends(stage, higher, round, edit spell, edit steps_left) {
       proof window_closes(stage, higher, round, spell, worst - stage.jitter)
-      return worst
+      return Response { time: worst, is_exact: true }
     }
 
     // With jitter, a full processor's spell never ends. But once all the periods line up again, no
     // round is slower than its counterpart so far.
     if higher.all(other => round * stage.period % other.period == 0) {
       proof periods_line_up(stage, higher, spare, round, worst - stage.jitter)
-      return worst
+      return Response { time: worst, is_exact: true }
     }
 
     if later_rounds_bound(stage, round, surplus, spare) <= worst { break }
@@ -160,7 +163,7 @@ pub fn response_time(
 
   bound = max(i128(worst), later_rounds_bound(stage, round, surplus, spare))
   proof later_rounds_fit(stage, higher, spare, round, bound - stage.jitter)
-  bound
+  Response { time: bound, is_exact: bound == worst }
 }
 
 // Grows the window until it has room for this round. Returns false if a limit stops it first.

@@ -4,6 +4,10 @@ import ./textbook { plain_response, released_by }
 import ./workload { max_ticks }
 
 fn bound(stage: Demand, higher: [Demand], steps: Size = max_steps) -> i128 {
+  search(stage, higher, steps).time
+}
+
+fn search(stage: Demand, higher: [Demand], steps: Size = max_steps) -> Response {
   var load = Load(), steps_left: Int = steps
   for other in higher { load.add(other.cost, other.period) }
   response_time(stage, higher, load.spare() else panic("no room for the stage"), edit steps_left)
@@ -42,6 +46,11 @@ test "the largest jitter and the least spare time don't overflow" {
 
   blocked = Demand(max_ticks, 1, max_window, blocking: max_ticks, is_message: each(false, true))
   expect bound(blocked, [hog]) >= found + i128(max_ticks) * max_ticks
+}
+
+test "a window of more than 2^61 ticks isn't searched" {
+  found = search(Demand(max_ticks, 1, blocking: max_ticks), [Demand(10_000, 9999)])
+  expect found.time >= i128(max_ticks + 1) * 10_000 and not found.is_exact
 }
 
 test "blocking counts once in a busy spell, and lets more urgent rounds in" {
@@ -116,8 +125,11 @@ test "the bound is the worst case, and is no less if the search is cut short" (s
   stage = stages.pop() else panic("the first stage always fits")
   for kind in kinds_of(stage, blocking: rng.between(1, 20)) {
     played = played_response(kind, stages)
-    expect bound(kind, stages) == played
-    for steps in 0..12 { expect bound(kind, stages, steps) >= played }
+    expect search(kind, stages) == Response { time: played, is_exact: true }
+    for steps in 0..12 {
+      found = search(kind, stages, steps)
+      expect found.time == played or (found.time > played and not found.is_exact)
+    }
   }
 }
 
@@ -193,7 +205,8 @@ test "up to 95% load, a longer search finds no better bound, with periods of any
     stage = stages.pop() else continue
     for kind in kinds_of(stage, blocking: rng.between(1, 100) * Int(10).pow(rng.below(14))) {
       higher = with_near_misses(kind, stages, edit rng)
-      expect bound(kind, higher) == bound(kind, higher, steps: 10 * max_steps)
+      longer = bound(kind, higher, steps: 10 * max_steps)
+      expect search(kind, higher) == Response { time: longer, is_exact: true }
     }
   }
 }
