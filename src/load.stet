@@ -43,7 +43,9 @@ pub fn Load.is_overload(self) -> Bool {
 // What's left for other stages, rounded down.
 pub fn Load.spare(self) -> Fraction? {
   claim if result is some(spare) {
-    spare * @capacity.value() <= whole * (@capacity.value() - @used.value())
+    spare * @capacity.value()
+      <= whole * (@capacity.value() - @used.value())
+      < (spare + 1) * @capacity.value()
   }
 
   Fraction.of(try divide(@capacity.sub(@used).mul_int(whole), @capacity).quotient.to_int())

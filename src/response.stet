@@ -79,7 +79,7 @@ pub spec fn is_common_multiple(stages: [Demand], span: Int) -> Bool {
   span > 0 and every stage in stages { span % stage.period == 0 }
 }
 
-// On average, `higher` leaves at least `spare` of the processor, and leaves enough for the stage.
+// On average, `higher` leaves `spare` of the processor, rounded down, and enough for the stage.
 pub spec fn leaves(stage: Demand, higher: [Demand], spare: Int) -> Bool {
   any span: Multiple { leaves_over(stage, higher, spare, span.value) }
 }
@@ -87,7 +87,7 @@ pub spec fn leaves(stage: Demand, higher: [Demand], spare: Int) -> Bool {
 pub spec fn leaves_over(stage: Demand, higher: [Demand], spare: Int, span: Int) -> Bool {
   free = span - steady_work(higher, span)
   is_common_multiple(higher, span)
-    and spare * span <= whole * free
+    and spare * span <= whole * free < (spare + 1) * span
     and stage.cost * span <= stage.period * free
 }
 
@@ -110,19 +110,30 @@ pub fn response_time(
   proved require leaves(stage, higher, spare)
   claim responds_within(stage, higher, result.time - stage.jitter)
 
+  // A search with no limit would find nothing less.
+  claim if result.is_exact {
+    not responds_within(stage, higher, result.time - stage.jitter - 1)
+  }
+
   // The rounds before `round` have room in `cleared`, and `round` has none in less than `window`.
   var worst = 0, round = 0, cleared = 0, window = least_window(stage, spare)
   var spell: Int = stage.cost, surplus: i128 = 0
   for other in higher { surplus += other.surplus }
+  prove not fits_by(stage, higher, 0, -stage.jitter - 1)
+  proof blocking_takes_time(stage, higher, spare, window)
 
   loop {
     invariant round >= 0 and cleared >= 0 and window >= 1 and spell >= 1
     invariant first_rounds_fit(stage, higher, round, worst - stage.jitter)
+    invariant lacks_room_before(stage, higher, round, window)
+    invariant lacks_room_before(stage, higher, round, spell) or (round == 0 and spell == stage.cost)
+    invariant not responds_within(stage, higher, worst - stage.jitter - 1)
 
     var next =
       skip_backlog(stage, higher, round, worst - stage.jitter, edit cleared, edit steps_left)
     if next == round {
       if not find_room(stage, higher, round, edit window, edit steps_left) { break }
+      proof round_takes_time(stage, higher, round, window)
       worst = max(worst, window + stage.tail() + stage.jitter - round * stage.period)
       cleared = window
       next += 1
@@ -138,6 +149,8 @@ pub fn response_time(
       }
     }
 
+    proof later_rounds_need_more(stage, higher, round, next, window)
+    prove lacks_room_before(stage, higher, next, spell)
     window += (next - round) * stage.cost
     round = next
     prove first_rounds_fit(stage, higher, round, worst - stage.jitter)
@@ -175,12 +188,18 @@ fn find_room(
   edit steps_left: Int,
 ) -> Bool {
   proved require window >= 1
+  proved require lacks_room_before(stage, higher, round, window)
   claim window >= 1 and if result { has_room(stage, higher, round, window) }
+  claim lacks_room_before(stage, higher, round, window)
+  claim if result { window <= max_window }
 
   while steps_left > 0 and window <= max_window {
+    invariant window >= 1 and lacks_room_before(stage, higher, round, window)
+
     steps_left -= 1
     needed = stage.blocking + (round + 1) * stage.cost - stage.tail() + interference(higher, window)
     if needed <= window { return true }
+    proof window_grows(stage, higher, round, window, needed)
     window = needed
   }
 
@@ -197,13 +216,17 @@ fn plain_spell_ends(
   edit length: Int,
   edit steps_left: Int,
 ) -> Bool {
-  proved require length >= 1
+  proved require length >= 1 and lacks_room_before(stage, higher, rounds, length)
   claim length >= 1 and if result { is_plain_spell(stage, higher, rounds, length) }
+  claim lacks_room_before(stage, higher, rounds, length)
 
   while steps_left > 0 and length <= min(rounds * stage.period, max_window) {
+    invariant length >= 1 and lacks_room_before(stage, higher, rounds, length)
+
     steps_left -= 1
     needed = length.ceil_div(stage.period) * stage.cost + interference(higher, length)
     if needed <= length { return true }
+    proof window_grows(stage, higher, rounds, length, needed)
     length = needed
   }
 
@@ -214,6 +237,7 @@ fn plain_spell_ends(
 // up its steps in creeping through a long blocking. `spare` was rounded down, by less than 1.
 fn least_window(stage: Demand, spare: Fraction) -> Int {
   claim result >= 1
+  claim (result - stage.cost + stage.tail()) * (spare + 1) <= stage.blocking * whole
 
   blocked = i128(stage.blocking) * whole / (spare + 1)
   Int(min(blocked, max_window)) + stage.cost - stage.tail()

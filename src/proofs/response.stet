@@ -1,4 +1,5 @@
-// Why the search in `response_time` may stop where it does.
+// Why the search in `response_time` may stop where it does, and why it passes over no window
+// that has room.
 part of response
 
 spec fn first_rounds_fit(stage: Demand, higher: [Demand], count: Int, delay: Int) -> Bool {
@@ -109,6 +110,117 @@ proof fn later_round_fits(
   multiplying_keeps_order(spare * span, whole * free, first)
   multiplying_keeps_order(work * whole, first * spare, span)
   prove work * span <= first * free
+}
+
+spec fn lacks_room_before(stage: Demand, higher: [Demand], round: Int, window: Int) -> Bool {
+  every shorter in 1..window { not has_room(stage, higher, round, shorter) }
+}
+
+proof fn window_grows(stage: Demand, higher: [Demand], round: Int, window: Int, longer: Int) {
+  require lacks_room_before(stage, higher, round, window)
+  require longer
+    <= stage.blocking + (round + 1) * stage.cost - stage.tail() + most_work(higher, window)
+  claim lacks_room_before(stage, higher, round, longer)
+
+  prove every shorter in window..longer { not has_room(stage, higher, round, shorter) } by {
+    work_grows(higher, window, shorter)
+  }
+}
+
+proof fn later_rounds_need_more(
+  stage: Demand,
+  higher: [Demand],
+  round: Int,
+  later: Int,
+  window: Int,
+) {
+  require 0 <= round <= later, lacks_room_before(stage, higher, round, window)
+
+  spec added = (later - round) * stage.cost
+  claim lacks_room_before(stage, higher, later, window + added)
+
+  prove every shorter in 1..window + added { not has_room(stage, higher, later, shorter) } by {
+    work_is_positive(higher, shorter)
+    work_grows(higher, shorter - added, shorter)
+    if shorter > added { prove not has_room(stage, higher, round, shorter - added) }
+  }
+}
+
+proof fn round_takes_time(stage: Demand, higher: [Demand], round: Int, window: Int) {
+  require 0 <= round < Int.max_value(), lacks_room_before(stage, higher, round, window)
+
+  spec delay = window + stage.tail() - round * stage.period - 1
+  claim not responds_within(stage, higher, delay)
+
+  prove not fits_by(stage, higher, round, delay)
+}
+
+// The first round has to wait until the spare part of the processor has covered its blocking.
+proof fn blocking_takes_time(stage: Demand, higher: [Demand], spare: Int, window: Int) {
+  require spare > 0, leaves(stage, higher, spare)
+  require (window - stage.cost + stage.tail()) * (spare + 1) <= stage.blocking * whole
+  claim lacks_room_before(stage, higher, 0, window)
+
+  prove every shorter in 1..window { not has_room(stage, higher, 0, shorter) } by {
+    prove every span: Multiple {
+      if leaves_over(stage, higher, spare, span.value) { not has_room(stage, higher, 0, shorter) }
+    } by {
+      blocking_fills(stage, higher, spare, span.value, shorter)
+    }
+  }
+}
+
+proof fn blocking_fills(stage: Demand, higher: [Demand], spare: Int, span: Int, window: Int) {
+  spec own = stage.cost - stage.tail()
+
+  require spare > 0, window >= 1, leaves_over(stage, higher, spare, span)
+  require (window - own) * (spare + 1) < stage.blocking * whole
+
+  claim not has_room(stage, higher, 0, window)
+
+  work_is_positive(higher, window)
+  if window >= own {
+    free = span - steady_work(higher, span)
+    rest = window - own
+    work_grows(higher, rest, window)
+    work_is_at_least_linear(higher, rest, span)
+    multiplying_keeps_order(stage.blocking * whole, rest * (spare + 1), span)
+    prove rest * (whole * free) <= rest * ((spare + 1) * span)
+    prove rest * free < stage.blocking * span
+    multiplying_keeps_order(stage.blocking + most_work(higher, rest), rest, span)
+  }
+}
+
+proof fn work_is_positive(stages: [Demand], window: Int) {
+  require window >= 0
+  claim most_work(stages, window) >= 0
+
+  if stages.last() is some(stage) { work_is_positive(stages[..stages.size - 1], window) }
+}
+
+proof fn work_grows(stages: [Demand], window: Int, longer: Int) {
+  require window <= longer
+  claim most_work(stages, window) <= most_work(stages, longer)
+
+  if stages.last() is some(stage) {
+    work_grows(stages[..stages.size - 1], window, longer)
+    prove (window + stage.jitter).ceil_div(stage.period)
+      <= (longer + stage.jitter).ceil_div(stage.period)
+  }
+}
+
+proof fn work_is_at_least_linear(stages: [Demand], window: Int, span: Int) {
+  require is_common_multiple(stages, span)
+  claim window * steady_work(stages, span) <= most_work(stages, window) * span
+
+  if stages.last() is some(stage) {
+    work_is_at_least_linear(stages[..stages.size - 1], window, span)
+    releases = (window + stage.jitter).ceil_div(stage.period)
+    periods = span.ceil_div(stage.period)
+    prove periods * stage.period == span
+    multiplying_keeps_order(window, releases * stage.period, periods * stage.cost)
+    prove window * (periods * stage.cost) <= releases * stage.cost * span
+  }
 }
 
 proof fn jitter_adds_work(stages: [Demand], window: Int) {
