@@ -210,6 +210,7 @@ src/rules.stet says what a run may do, in terms of its events. The machine and i
 
 **Proved** of the calculated figures:
 - With guards, a stage gets a finite bound unless it or an earlier stage of its chain is overloaded. A stage is overloaded if it and the more urgent stages need more than all of their processor, at their periods and worst costs.
+- Unless their search is marked as having given up, the finite bounds are the least that this analysis can justify, so a search with no limit would find none smaller.
 - A stage that was given a share has exactly that share.
 - A chain's shares add up to its deadline, and each that wasn't given is less than a tick from its exact proportion of what's left.
 - On each processor, a smaller share has the higher priority, whether it was given or worked out, and a tie goes to the stage that was declared first.
@@ -217,7 +218,7 @@ src/rules.stet says what a run may do, in terms of its events. The machine and i
 - `safe` is `yes` exactly when the bound beside it is within the deadline.
 
 **Where the proofs stop**
-- Reading the input and printing the results are only tested. That includes putting each share, priority, blocking and bound in the right row, and judging `safe` by the right chain's bound and deadline.
+- Reading the input and printing the results are only tested. That includes putting each share, priority, blocking and bound in the right row, judging `safe` by the right chain's bound and deadline, and printing the right line for a search that gave up.
 - They don't rule out a panic, a refusal or a run that never ends.
 - A bound is never too small, but it can be many times too large, and without guards it can be `none` with no overload. So `safe no` doesn't show that a chain can be late. For example, a lone chain with stages costing 30, 25 and 20 on one processor, and a period of 100, always takes 75 ticks. Its bound is 140 with guards and 810 without.
 
@@ -225,7 +226,8 @@ src/rules.stet says what a run may do, in terms of its events. The machine and i
 
 **Only tested**
 - How close the bounds are to the true worst cases. They're compared with examples from the literature, and with a search that plays every choice of costs for a few small workloads. That search shows that the crane's `trolley` can really take 68 ticks without guards.
-- A single stage's bound is exact on drawn processors and buses, with blocking and without, at loads up to 95% and with periods from 10 to a million. With periods of up to 10^15, a longer search finds no better one.
+- A single stage's search doesn't give up on drawn processors and buses of up to eight stages, with blocking and without, at loads up to 95% and with periods from 10 to 10^15.
+- Unless the report says that their search gave up, a `none` without guards is due to an overload. On drawn workloads, the printed bounds are compared with a textbook search that has no limit, and the report doesn't say that it gave up where a short one is enough.
 - In a trace, `lock` directly follows its `run`, and `unlock` comes before its processor's releases at that time.
 - The shares that weren't given are rounded as if their stages alone were the chain, and a chain is refused for its shares just when they can't add up to its deadline.
 - Each round costs the same with guards as without.

@@ -1,14 +1,14 @@
 // Bounds the time from the start of a round until each of its stages finishes, following Sun and
 // Liu (1996). A chain's bound is its last stage's.
-part proofs/bounds
+part proofs/bounds, proofs/least
 
-import ./blocking { blocking_times, covers_blocking }
+import ./blocking { blocking_times, is_blocking }
 import ./gate { Policy }
 import ./load { Fraction, Load, whole }
 import ./plan { Plan, Task }
 import ./response {
-  Demand, Jitter, Multiple, Response, is_common_multiple, leaves, leaves_over, steady_work,
-  max_steps, responds_within, response_time,
+  Demand, Jitter, Multiple, Response, is_common_multiple, leaves, leaves_over, steady_work, fits_by,
+  has_room, max_steps, most_work, responds_within, response_time,
 }
 
 data Limits {
@@ -45,7 +45,7 @@ pub spec fn Demands.describe(self, plan: Plan) -> Bool {
 pub spec fn is_demand_of(plan: Plan, task: Task, demand: Demand) -> Bool {
   (demand.period == task.period and demand.cost == task.cost.worst)
     and demand.is_message == (task.hold is :bus)
-    and covers_blocking(plan.tasks, task, demand.blocking)
+    and is_blocking(plan.tasks, task, demand.blocking)
 }
 
 pub spec fn Demands.justify(self, plan: Plan, policy: Policy, bounds: [i128?]) -> Bool {
@@ -124,9 +124,29 @@ spec fn are_finite_unless_overloaded(plan: Plan, bounds: [i128?]) -> Bool {
   }
 }
 
+// Any other bounds, and what they suppose.
+spec data Rival { demands: Demands, bounds: List<i128?> }
+
+// However long it searched, no analysis could justify a smaller bound for this task.
+spec fn is_least(plan: Plan, policy: Policy, index: Int, bound: Int) -> Bool {
+  every rival: Rival {
+    if rival.demands.justify(plan, policy, rival.bounds)
+        and rival.bounds.get(index) is some(some(other)) {
+      bound <= other
+    }
+  }
+}
+
+spec fn are_least(plan: Plan, policy: Policy, bounds: [i128?]) -> Bool {
+  every index, found in bounds {
+    if found is some(bound) { is_least(plan, policy, index, bound) }
+  }
+}
+
 pub fn finish_bounds(plan: Plan, policy: Policy) -> Bounds {
   claim result.by_task.size == plan.tasks.size and are_sound(plan, policy, result.by_task)
   claim if policy == :guarded { are_finite_unless_overloaded(plan, result.by_task) }
+  claim result.gave_up or are_least(plan, policy, result.by_task)
 
   match policy {
     :guarded => guarded_bounds(plan, Limits {})
@@ -184,6 +204,7 @@ fn spare_fractions(demands: [Demand]) -> List<Fraction> {
 fn guarded_bounds(plan: Plan, limits: Limits) -> Bounds {
   claim are_sound(plan, :guarded, result.by_task)
   claim are_finite_unless_overloaded(plan, result.by_task)
+  claim result.gave_up or are_least(plan, :guarded, result.by_task)
 
   demands = periodic_demands(plan)
   spec supposed = Demands { ranked: demands }
@@ -193,6 +214,7 @@ fn guarded_bounds(plan: Plan, limits: Limits) -> Bounds {
     invariant bounds.size == index and (index == 0 or latest == bounds[index - 1])
     invariant every done in 0..index { supposed.justify_one(plan, :guarded, bounds, done) }
     invariant every done in 0..index { supposed.excuse_one(plan, bounds, done) }
+    invariant gave_up or are_least(plan, :guarded, bounds)
 
     if task.is_first() { latest = 0 }
     if latest is some(release) and spares[task.processor].get(task.priority) is some(spare) {
@@ -202,6 +224,11 @@ fn guarded_bounds(plan: Plan, limits: Limits) -> Bounds {
         response_time(ranked[task.priority], ranked[..task.priority], spare, edit steps_left)
       latest = release + response.time
       if not response.is_exact { gave_up = true }
+      prove gave_up or is_least(plan, :guarded, index, release + response.time) by {
+        if not gave_up {
+          exact_is_least(plan, :guarded, index, ranked, release, response.time)
+        }
+      }
     } else {
       latest = none
     }
@@ -231,6 +258,7 @@ type Estimate {
 // less urgent stages, and so on. Bounds start low, and are raised until they all hold together.
 fn immediate_bounds(plan: Plan, limits: Limits) -> Bounds {
   claim are_sound(plan, :immediate, result.by_task)
+  claim result.gave_up or are_least(plan, :immediate, result.by_task)
 
   // A stage that an overload reaches isn't searched, so no limit is blamed for its lack of a bound.
   demands = periodic_demands(plan)
@@ -239,16 +267,28 @@ fn immediate_bounds(plan: Plan, limits: Limits) -> Bounds {
   var estimates = List.filled_by(demands.size, at => Estimate(demands[at], spares[at][..clear[at]]))
   var bounds = List<i128?>.filled(plan.tasks.size, 0), raises = List.filled(plan.tasks.size, 0)
   earliest = earliest_releases(plan)
+  prove every index in 0..plan.tasks.size {
+    is_least(plan, :immediate, index, 0)
+      and is_least_release(plan, :immediate, index, earliest_release(plan, index))
+  } by {
+    earliest_is_least(plan, index)
+  }
 
   var is_settled = false, gave_up = false, effort_left: Int = limits.effort
   while not is_settled {
     // A pass that raises no jitter leaves no bound stale.
     invariant if is_settled { are_fresh(plan, estimates, bounds, plan.tasks.size) }
+    invariant every at, estimate in estimates { estimate.spares.size <= clear[at] }
+    invariant gave_up
+      or (are_least(plan, :immediate, bounds) and are_least_jitters(plan, estimates))
 
     is_settled = true
     for index, task in plan.tasks {
       invariant are_consistent(plan, estimates, bounds)
       invariant if is_settled { are_fresh(plan, estimates, bounds, index) }
+      invariant every at, estimate in estimates { estimate.spares.size <= clear[at] }
+      invariant gave_up
+        or (are_least(plan, :immediate, bounds) and are_least_jitters(plan, estimates))
 
       known = bounds[index] else continue
       if not estimates[task.processor].is_stale[task.priority] { continue }
@@ -268,6 +308,10 @@ fn immediate_bounds(plan: Plan, limits: Limits) -> Bounds {
       // A bound that's too large raises others, so the doubt stays even if it's overtaken later.
       is_exact = bounds[index] is not none and response is some(searched) and searched.is_exact
       if not is_exact and task.priority < clear[task.processor] { gave_up = true }
+      if not gave_up and response is some(searched) {
+        proof raise_is_least(plan, estimates, index, searched.time)
+      }
+
       if task.is_last { continue }
 
       next = plan.tasks[index + 1]
@@ -342,6 +386,10 @@ fn Estimate.refresh(edit self, priority: Size, edit steps_left: Int) -> Response
     priority < @spares.size and @responses == (old @responses).with_item_at(priority, found.time)
   } else {
     @responses == old @responses
+  }
+
+  claim if result is some(found) and found.is_exact {
+    is_needed(@demands, priority, found.time - @demands[priority].jitter)
   }
 
   @is_stale[priority] = false

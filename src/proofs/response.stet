@@ -191,6 +191,18 @@ proof fn blocking_fills(stage: Demand, higher: [Demand], spare: Int, span: Int, 
   }
 }
 
+pub proof fn cost_is_needed(stage: Demand, higher: [Demand], delay: Int) {
+  require responds_within(stage, higher, delay)
+  claim delay >= stage.cost
+
+  prove fits_by(stage, higher, 0, delay)
+  prove every window in 1..delay - stage.tail() + 1 {
+    if has_room(stage, higher, 0, window) { delay >= stage.cost }
+  } by {
+    work_is_positive(higher, window)
+  }
+}
+
 proof fn work_is_positive(stages: [Demand], window: Int) {
   require window >= 0
   claim most_work(stages, window) >= 0
