@@ -278,15 +278,18 @@ fn immediate_bounds(plan: Plan, limits: Limits) -> Bounds {
   while not is_settled {
     // A pass that raises no jitter leaves no bound stale.
     invariant if is_settled { are_fresh(plan, estimates, bounds, plan.tasks.size) }
+
+    // What an overload reaches stays without a bound.
     invariant every at, estimate in estimates { estimate.spares.size <= clear[at] }
-    invariant gave_up
-      or (are_least(plan, :immediate, bounds) and are_least_jitters(plan, estimates))
 
     is_settled = true
     for index, task in plan.tasks {
       invariant are_consistent(plan, estimates, bounds)
+
+      // Until this pass raises a jitter, the bounds that it has been through stay fresh.
       invariant if is_settled { are_fresh(plan, estimates, bounds, index) }
-      invariant every at, estimate in estimates { estimate.spares.size <= clear[at] }
+
+      // Exact searches never overshoot.
       invariant gave_up
         or (are_least(plan, :immediate, bounds) and are_least_jitters(plan, estimates))
 

@@ -194,8 +194,6 @@ fn find_room(
   claim if result { window <= max_window }
 
   while steps_left > 0 and window <= max_window {
-    invariant window >= 1 and lacks_room_before(stage, higher, round, window)
-
     steps_left -= 1
     needed = stage.blocking + (round + 1) * stage.cost - stage.tail() + interference(higher, window)
     if needed <= window { return true }
@@ -221,8 +219,6 @@ fn plain_spell_ends(
   claim lacks_room_before(stage, higher, rounds, length)
 
   while steps_left > 0 and length <= min(rounds * stage.period, max_window) {
-    invariant length >= 1 and lacks_room_before(stage, higher, rounds, length)
-
     steps_left -= 1
     needed = length.ceil_div(stage.period) * stage.cost + interference(higher, length)
     if needed <= length { return true }
@@ -263,9 +259,6 @@ fn skip_backlog(
   var reach = min(first * stage.period + delay - stage.tail(), max_window) - cleared
   var looks = (cleared + stage.jitter - 1) / stage.period - first
   while reach >= stage.cost and looks > 0 and steps_left > 0 {
-    invariant cleared == old cleared
-    invariant cleared + reach <= first * stage.period + delay - stage.tail() or reach < 0
-
     steps_left -= 1
     looks -= 1
     end = cleared + reach

@@ -61,19 +61,9 @@ proof fn exact_is_least(
     theirs = rival.demands.ranked[task.processor]
     if rival.bounds[index] is some(bound)
         and latest_release(plan, rival.bounds, index) is some(latest) {
-      prove release <= latest
-      prove every higher in 0..task.priority { ranked[higher].jitter <= theirs[higher].jitter } by {
-        prove is_demand_of(plan, plan.tasks[plan.ranked[task.processor][higher]], theirs[higher])
-      }
-
-      prove every higher in 0..task.priority + 1 {
-        is_demand_of(plan, plan.tasks[plan.ranked[task.processor][higher]], theirs[higher])
-      }
+      prove every higher in 0..task.priority { ranked[higher].jitter <= theirs[higher].jitter }
 
       less_jitter_responds(ranked, theirs, task.priority, bound - latest)
-      if bound - latest < delay {
-        later_is_enough(ranked[task.priority], ranked[..task.priority], bound - latest, delay - 1)
-      }
     }
   }
 }
@@ -117,7 +107,6 @@ proof fn earliest_is_least(plan: Plan, index: Int) {
       earliest + task.cost.best <= other
     }
   } by {
-    prove rival.demands.justify_one(plan, :immediate, rival.bounds, index)
     theirs = rival.demands.ranked[task.processor]
     if rival.bounds[index] is some(bound)
         and latest_release(plan, rival.bounds, index) is some(latest) {
@@ -139,14 +128,12 @@ proof fn less_jitter_responds(ranked: [Demand], theirs: [Demand], priority: Int,
   claim responds_within(stage, ranked[..priority], delay)
 
   prove every round in 0..Int.max_value() { fits_by(stage, ranked[..priority], round, delay) } by {
-    prove fits_by(other, theirs[..priority], round, delay)
     prove every window in 1..round * stage.period + delay - stage.tail() + 1 {
       if has_room(other, theirs[..priority], round, window) {
         fits_by(stage, ranked[..priority], round, delay)
       }
     } by {
       less_jitter_is_less_work(ranked[..priority], theirs[..priority], window)
-      prove has_room(stage, ranked[..priority], round, window)
     }
   }
 }

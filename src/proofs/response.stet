@@ -108,6 +108,8 @@ proof fn later_round_fits(
   window = round * stage.period + delay - stage.tail()
   work_is_nearly_linear(higher, window, span)
   multiplying_keeps_order(spare * span, whole * free, first)
+
+  // The spare part of the first window covers its work, so the part that's really free does too.
   multiplying_keeps_order(work * whole, first * spare, span)
   prove work * span <= first * free
 }
@@ -122,6 +124,7 @@ proof fn window_grows(stage: Demand, higher: [Demand], round: Int, window: Int, 
     <= stage.blocking + (round + 1) * stage.cost - stage.tail() + most_work(higher, window)
   claim lacks_room_before(stage, higher, round, longer)
 
+  // A longer window has at least as much work ahead of the round.
   prove every shorter in window..longer { not has_room(stage, higher, round, shorter) } by {
     work_grows(higher, window, shorter)
   }
@@ -140,9 +143,7 @@ proof fn later_rounds_need_more(
   claim lacks_room_before(stage, higher, later, window + added)
 
   prove every shorter in 1..window + added { not has_room(stage, higher, later, shorter) } by {
-    work_is_positive(higher, shorter)
     work_grows(higher, shorter - added, shorter)
-    if shorter > added { prove not has_room(stage, higher, round, shorter - added) }
   }
 }
 
@@ -151,8 +152,6 @@ proof fn round_takes_time(stage: Demand, higher: [Demand], round: Int, window: I
 
   spec delay = window + stage.tail() - round * stage.period - 1
   claim not responds_within(stage, higher, delay)
-
-  prove not fits_by(stage, higher, round, delay)
 }
 
 // The first round has to wait until the spare part of the processor has covered its blocking.
@@ -186,8 +185,6 @@ proof fn blocking_fills(stage: Demand, higher: [Demand], spare: Int, span: Int, 
     work_is_at_least_linear(higher, rest, span)
     multiplying_keeps_order(stage.blocking * whole, rest * (spare + 1), span)
     prove rest * (whole * free) <= rest * ((spare + 1) * span)
-    prove rest * free < stage.blocking * span
-    multiplying_keeps_order(stage.blocking + most_work(higher, rest), rest, span)
   }
 }
 
@@ -196,11 +193,6 @@ pub proof fn cost_is_needed(stage: Demand, higher: [Demand], delay: Int) {
   claim delay >= stage.cost
 
   prove fits_by(stage, higher, 0, delay)
-  prove every window in 1..delay - stage.tail() + 1 {
-    if has_room(stage, higher, 0, window) { delay >= stage.cost }
-  } by {
-    work_is_positive(higher, window)
-  }
 }
 
 proof fn work_is_positive(stages: [Demand], window: Int) {
@@ -231,7 +223,6 @@ proof fn work_is_at_least_linear(stages: [Demand], window: Int, span: Int) {
     periods = span.ceil_div(stage.period)
     prove periods * stage.period == span
     multiplying_keeps_order(window, releases * stage.period, periods * stage.cost)
-    prove window * (periods * stage.cost) <= releases * stage.cost * span
   }
 }
 
