@@ -894,3 +894,29 @@ test "the bounds are those of a search with no limit, unless the report says oth
     }
   })
 }
+
+const shorten = "the run could overflow the 64-bit clock, so shorten --for"
+
+const larger_unit =
+  "the first rounds alone could overflow the 64-bit clock, so use a larger unit of time"
+
+fn costly_chain(name: Str, stages: Int, offset: Int = 0) -> Text {
+  var text = "chain {name} period {max_ticks} offset {offset}\n"
+  for n in 0..stages { text.add("stage s{n} on p cost {max_ticks}\n") }
+  text
+}
+
+test "if no run is short enough, the advice is to change the unit" with scenarios {
+  options = each("", "--for 1", "--for 99999999", "--trace guarded", "--for 1 --trace immediate")
+  with_tool(() => {
+    expect run_command(options, input: "processor p\n{costly_chain("c", 9300)}")
+      == refusal(larger_unit)
+  })
+}
+
+test "if a shorter run would do, the advice is to shorten it" with scenarios {
+  input = "processor p\nchain c period 1\n  stage s on p cost {max_ticks}\n"
+  with_tool(() => {
+    expect run_command("--for 10000", input: input) == refusal(shorten)
+  })
+}
