@@ -920,3 +920,17 @@ test "if a shorter run would do, the advice is to shorten it" with scenarios {
     expect run_command("--for 10000", input: input) == refusal(shorten)
   })
 }
+
+// The clock has room for 9,222 of these stages. Those of `later` may start after the first tick.
+test "a refusal advises a shorter run just when the shortest one works" with scenarios {
+  input = "processor p\n"
+    + costly_chain("first", stages: each(9220..9224))
+    + costly_chain("later", stages: 1, offset: each(0, 1))
+  trace = each("", "--trace guarded")
+  with_tool(() => {
+    shortest = run_command("--for 1 {trace}", input: input)
+    expect shortest.exit_code == 0 or shortest == refusal(larger_unit)
+    expect run_command("--for {2 * max_ticks} {trace}", input: input)
+      == refusal(if shortest.exit_code == 0 { shorten } else { larger_unit })
+  })
+}
