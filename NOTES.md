@@ -34,6 +34,6 @@ None.
 - Each stage's bound supposes the worst alignment with the others, so offsets affect only what's observed.
 - A `none` that an overload accounts for isn't giving up, even if that bound would also have kept growing. Without guards, an overload accounts for the rest of its chain, every stage below one of those, the rest of their chains, and so on.
 - Without guards, once the looser formula has raised a bound, the report says that the search gave up, even if an exact search raises that bound further.
-- A run that could overflow the 64-bit clock is refused.
+- A run that could overflow the 64-bit clock is refused. The message advises a shorter `--for` if a run of one tick would fit, even if that would leave out a chain with an offset. Otherwise it advises a larger unit of time.
 - A load is at worst costs, and is rounded up, so an overload never shows as 100.0%.
 - In a trace, events at the same time list every unlock and finish before any release. An unlock comes before its own processor's finish, and a `lock` directly follows its round's first `run`. Releases at the same time aren't in order of priority.

@@ -231,6 +231,6 @@ src/rules.stet says what a run may do, in terms of its events. The machine and i
 - In a trace, `lock` directly follows its `run`, and `unlock` comes before its processor's releases at that time.
 - The shares that weren't given are rounded as if their stages alone were the chain, and a chain is refused for its shares just when they can't add up to its deadline.
 - Each round costs the same with guards as without.
-- Runs end, even with a backlog of millions of rounds, and a run that could overflow the clock is refused.
+- Runs end, even with a backlog of millions of rounds, and a run that could overflow the clock is refused, with advice to shorten it only if that can work.
 - A default report says that it was cut short just when it gives some chain fewer than 1,000 rounds.
 - Choosing the default length of a run, and measuring its delays and counts. On generated workloads, the events and the counts are compared with a plain model that goes tick by tick.

@@ -29,7 +29,7 @@ pub type Action =
 pub data Event { time: Time, action: Action, task: Size, round: Int }
 
 // The run might go past the last time that the clock can show.
-pub data TooLong {}
+pub data TooLong { could_be_shortened: Bool }
 
 const default_rounds = 1000
 const default_max_jobs = 10_000_000
@@ -84,7 +84,7 @@ pub fn simulate<E>(
     is_blocked_within(result, blocking)
   }
 
-  if not fits_clock(plan, run.duration) { fail TooLong {} }
+  if not fits_clock(plan, run.duration) { fail TooLong { could_be_shortened: fits_clock(plan, 1) } }
 
   var machine = Machine(plan, run)
   loop {

@@ -35,10 +35,14 @@ test "the largest times work, and a run that could overflow the clock is refused
   plan = Plan(parse("processor p\nchain c period {max_ticks}\nstage s on p cost {max_ticks}"))
   events = events_of(plan, Run { policy, duration: 3 * max_ticks, seed: 0 })
   expect times_of(events, 0, [:finish]) == [max_ticks, 2 * max_ticks, 3 * max_ticks]
-  expect events_of(plan, Run { policy, duration: Int.max_value(), seed: 0 }) fails TooLong {}
+  expect events_of(plan, Run { policy, duration: Int.max_value(), seed: 0 }) fails TooLong {
+    could_be_shortened: true,
+  }
 
   overloaded = Plan(parse("processor p\nchain c period 1\nstage s on p cost {max_ticks}"))
-  expect events_of(overloaded, Run { policy, duration: 10_000, seed: 0 }) fails TooLong {}
+  expect events_of(overloaded, Run { policy, duration: 10_000, seed: 0 }) fails TooLong {
+    could_be_shortened: true,
+  }
 }
 
 // Events on different processors at the same time may come in any order.

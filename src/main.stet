@@ -65,7 +65,13 @@ fn main() -> u8 {
   execute(options) catch e {
     return match e {
       parse.Invalid(invalid) => refuse("line {invalid.line_number}: {invalid.message}")
-      machine.TooLong(_) => refuse("the run could overflow the 64-bit clock, so shorten --for")
+      machine.TooLong(run) => refuse(
+        if run.could_be_shortened {
+          "the run could overflow the 64-bit clock, so shorten --for"
+        } else {
+          "the first rounds alone could overflow the 64-bit clock, so use a larger unit of time"
+        }
+      )
       io.Error(reason) => refuse("{reason}")
     }
   }
