@@ -839,7 +839,6 @@ test "a bound that would settle after too many raises is said to be given up" wi
   })
 }
 
-// A longer search gives the last chain 1601656.
 const nearly_full = """
   processor p
   chain a period 264615 deadline 1
@@ -857,9 +856,27 @@ const nearly_full = """
 
   """
 
+test "a nearly full processor's search goes on to its end" with scenarios {
+  with_tool(() => {
+    report = run_command("--for 1", input: nearly_full).stdout
+    for policy in Policy.all { expect printed_bounds(report, policy).last() == 1_601_656 }
+    expect not report.contains("gave up")
+  })
+}
+
+// The processor stays busy for a billion rounds.
+const exactly_full = """
+  processor p
+  chain a period 2000000012 deadline 2000000012
+    stage s on p cost 1000000006
+  chain b period 2000000014 deadline 5000000000
+    stage s on p cost 1000000007
+
+  """
+
 test "bounds from the looser formula are said to be given up, and are still safe" with scenarios {
   with_tool(() => {
-    result = run_command("--for 1", input: nearly_full)
+    result = run_command("--for 1", input: exactly_full)
     expect result.stdout.ends_with(" yes\n\n{guarded_gave_up}\n{immediate_gave_up}\n")
     expect result.exit_code == 0
   })

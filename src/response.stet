@@ -255,9 +255,11 @@ fn skip_backlog(
   claim every round in first..result { fits_by(stage, higher, round, delay) }
 
   // A look that ends just after another long preemption finds no room, but a shorter one may, even
-  // if it's far less than a period long. A small backlog isn't worth many looks.
+  // if it's far less than a period long. A small backlog is worth few looks, since on a nearly full
+  // processor most of them fail, and use up the steps.
   var reach = min(first * stage.period + delay - stage.tail(), max_window) - cleared
-  var looks = (cleared + stage.jitter - 1) / stage.period - first
+  waiting = (cleared + stage.jitter - 1) / stage.period - first
+  var looks = max(waiting / 4, 1)
   while reach >= stage.cost and looks > 0 and steps_left > 0 {
     steps_left -= 1
     looks -= 1
