@@ -68,3 +68,16 @@ awk 'BEGIN {
 }' | "$PROGRAM" > long_chain
 test "$(grep -Ec '^c +given[0-9]+ +p[0-9]+ +5 +120000000000 ' long_chain)" = 5000
 test "$(grep -Ec '^c +other[0-9]+ +p[0-9]+ +5 +80000000000 ' long_chain)" = 5000
+
+# On a processor at 90%, 3,000 stages with periods up to 10^15, where long periods are often more
+# urgent than short ones. No search gives up.
+awk 'BEGIN {
+  print "processor p"
+  for (c = 0; c < 3000; c++) {
+    period = int(10 ^ (6 + 9 * (c * 1117 % 3000) / 3000))
+    printf "chain c%d period %.0f deadline %d\n", c, period, c + 1
+    printf "stage s on p cost %.0f\n", int(period * 0.9 / 3000)
+  }
+}' | "$PROGRAM" --for 1 > far_apart
+test "$(within_bounds < far_apart)" = 3000
+test "$(grep -c 'gave up' far_apart)" = 0
