@@ -124,8 +124,8 @@ proof fn window_grows(stage: Demand, higher: [Demand], round: Int, window: Int, 
     <= stage.blocking + (round + 1) * stage.cost - stage.tail() + most_work(higher, window)
   claim lacks_room_before(stage, higher, round, longer)
 
-  // A longer window has at least as much work ahead of the round.
   prove every shorter in window..longer { not has_room(stage, higher, round, shorter) } by {
+    // A longer window has at least as much work ahead of the round.
     work_grows(higher, window, shorter)
   }
 }
@@ -143,6 +143,7 @@ proof fn later_rounds_need_more(
   claim lacks_room_before(stage, higher, later, window + added)
 
   prove every shorter in 1..window + added { not has_room(stage, higher, later, shorter) } by {
+    // Otherwise the earlier round would have room in what's left without the added work.
     work_grows(higher, shorter - added, shorter)
   }
 }
@@ -192,6 +193,7 @@ pub proof fn cost_is_needed(stage: Demand, higher: [Demand], delay: Int) {
   require responds_within(stage, higher, delay)
   claim delay >= stage.cost
 
+  // The first round alone takes that long.
   prove fits_by(stage, higher, 0, delay)
 }
 
