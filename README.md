@@ -33,7 +33,7 @@ trolley        60        50    1667  |       40     40  30.2     0   yes  |     
 Without guards, bunched rounds of `sway` make `trolley` late 28 times. With them it's never late, and `sway` takes a little longer on average.
 
 ## Input
-It reads the named file, or standard input. All times are whole ticks, in any unit you like, up to 10^15.
+It reads the named file, or standard input. All times are whole ticks of one clock, in any unit you like, up to 10^15.
 
 ```text
 processor sensors
@@ -49,7 +49,7 @@ A chain starts a round at `offset`, and once every `period` after that. The dead
 | Option | Meaning |
 |-|-|
 | `--for TICKS` | Start rounds for this long, and then let them all finish. The default gives every chain at least 1,000 rounds. If stages would then run over ten million times, or the clock could overflow, it's the longest run that avoids that, and a chain with a far offset may get no rounds |
-| `--seed N` | Draw other costs. The same seed always gives the same output |
+| `--seed N` | Draw other costs. The same seed and input always give the same output. A stage's costs depend on its place in the input, so declaring another chain above it redraws them, even if the two share no processor |
 | `--trace guarded`, `--trace immediate` | In place of the report, list that run's events as `TIME PROCESSOR ACTION CHAIN STAGE ROUND`. The actions are `arrive`, `release`, `bunch`, `run`, `lock`, `unlock` and `finish`, and a line can also be `TIME PROCESSOR idle` |
 
     ./guarded examples/crane.chains --for 200 --trace guarded
@@ -192,7 +192,7 @@ A stage's guard is one timestamp, set a period ahead at each release. The next r
 
 In src/, `plan` sets the priorities and ceilings, `gate` is a guard, `kernel` schedules one processor, `machine` is the simulated hardware, and `blocking`, `bounds` and `response` do the analysis. `rules`, `timing` and proofs/ hold only proofs, and add nothing to the program.
 
-It simulates about ten million runs of a stage each second, in memory that doesn't grow with the run or with a backlog. The analysis is quadratic in the stages on one processor, and usually takes under ten seconds for 10,000. It's far slower if most of them find the processor very nearly full: 2,000 stages below one that needs 99.99% of it take half a minute.
+It simulates about ten million runs of a stage each second, in memory that doesn't grow with the run or with a backlog. A very wide workload is far slower: the default run of 400,000 stages on 100,000 processors takes 15 to 25 seconds. The analysis as a whole has no limit. It's quadratic in the stages on one processor, and usually takes under ten seconds for 10,000. It's far slower if most of them find the processor very nearly full: 2,000 stages below one that needs 99.99% of it take half a minute.
 
 ## What's proved, checked and tested
 All of this is about the simulated processors, where no cost leaves its declared range, and where switching, locking and handoffs take no time.
