@@ -865,21 +865,35 @@ test "a nearly full processor's search goes on to its end" with scenarios {
 }
 
 // The processor stays busy for a billion rounds.
-const exactly_full = """
-  processor p
-  chain a period 2000000012 deadline 2000000012
-    stage s on p cost 1000000006
-  chain b period 2000000014 deadline 5000000000
-    stage s on p cost 1000000007
-
-  """
-
 test "bounds from the looser formula are said to be given up, and are still safe" with scenarios {
-  with_tool(() => {
-    result = run_command("--for 1", input: exactly_full)
-    expect result.stdout.ends_with(" yes\n\n{guarded_gave_up}\n{immediate_gave_up}\n")
-    expect result.exit_code == 0
-  })
+  input = """
+    processor p
+    chain a period 2000000012
+      stage s on p cost 1000000006
+    chain b period 2000000014 deadline 5000000000
+      stage s on p cost 1000000007
+    """
+  stdout = """
+    Rounds start for 1 ticks, with seed 1.
+
+    processor  stages    load
+    p               2  100.0%
+
+                                                               |     guarded                    |   immediate
+    chain  stage  processor        cost       share  priority  |       bound       worst  held  |       bound       worst  bunched
+    a      s      p          1000000006  2000000012         1  |  1000000006  1000000006     0  |  1000000006  1000000006        0
+    b      s      p          1000000007  5000000000         2  |  4000000026  2000000013     0  |  4000000026  2000000013        0
+
+                                           |     guarded                                        |   immediate
+    chain      period    deadline  rounds  |       bound       worst          mean  late  safe  |       bound       worst          mean  late  safe
+    a      2000000012  2000000012       1  |  1000000006  1000000006  1000000006.0     0   yes  |  1000000006  1000000006  1000000006.0     0   yes
+    b      2000000014  5000000000       1  |  4000000026  2000000013  2000000013.0     0   yes  |  4000000026  2000000013  2000000013.0     0   yes
+
+    Some guarded bounds may be too large, since their search gave up.
+    Some immediate bounds may be too large, since their search gave up.
+
+    """
+  expect_output("--for 1", input, stdout)
 }
 
 // One of the stage table's two `bound` columns.
@@ -949,5 +963,234 @@ test "a refusal advises a shorter run just when the shortest one works" with sce
     expect shortest.exit_code == 0 or shortest == refusal(larger_unit)
     expect run_command("--for {2 * max_ticks} {trace}", input: input)
       == refusal(if shortest.exit_code == 0 { shorten } else { larger_unit })
+  })
+}
+
+test "a named file may have a byte-order mark, CR LF, tabs and comments" with scenarios {
+  hoist = "\u{feff}# a hoist\r\nprocessor a\r\nprocessor b  # the drives\r\n\r\n"
+    + "chain lift offset 3 deadline 35 period 20\r\n"
+    + "\tstage sense on a cost 4\r\n\tstage drive on b cost 5\r\n"
+    + "chain lamp period 7\r\n  stage show on b cost 2"
+  stdout = """
+    Rounds start for 140 ticks, with seed 5.
+
+    processor  stages   load
+    a               1  20.0%
+    b               2  53.6%
+
+                                                    |  guarded               |  immediate
+    chain  stage  processor  cost  share  priority  |    bound  worst  held  |      bound  worst  bunched
+    lift   sense  a             4     15         1  |        4      4     0  |          4      4        0
+    lift   drive  b             5     20         2  |       11     11     0  |         11     11        0
+    lamp   show   b             2      7         1  |        2      2     0  |          2      2        0
+
+                                     |  guarded                           |  immediate
+    chain  period  deadline  rounds  |    bound  worst  mean  late  safe  |      bound  worst  mean  late  safe
+    lift       20        35       7  |       11     11  10.6     0   yes  |         11     11  10.6     0   yes
+    lamp        7         7      20  |        2      2   2.0     0   yes  |          2      2   2.0     0   yes
+
+    """
+  with_tool(() => {
+    scenarios.write_file("hoist.chains", hoist)
+    expect run_command("hoist.chains --for 140 --seed 5") == CommandResult { stdout }
+  })
+}
+
+// The second round of `receive` arrives 4 ticks after the first, while `victim` keeps b busy.
+const early_handoff = """
+  processor a
+  processor b
+  chain noise period 4 deadline 2
+    stage work on a cost 2
+  chain relay period 6
+    stage send on a cost 2
+    stage receive on b cost 2
+  chain victim period 20 offset 4
+    stage work on b cost 7
+  """
+
+test "with guards, an early handoff is held until its guard passes" with scenarios {
+  stdout = """
+    0 a arrive noise work 1
+    0 a arrive relay send 1
+    0 a release relay send 1
+    0 a release noise work 1
+    0 a run noise work 1
+    2 a finish noise work 1
+    2 a run relay send 1
+    4 a finish relay send 1
+    4 a idle
+    4 b arrive relay receive 1
+    4 a arrive noise work 2
+    4 b arrive victim work 1
+    4 b release victim work 1
+    4 b release relay receive 1
+    4 b run relay receive 1
+    4 a release noise work 2
+    4 a run noise work 2
+    6 a finish noise work 2
+    6 a idle
+    6 b finish relay receive 1
+    6 a arrive relay send 2
+    6 b run victim work 1
+    6 a release relay send 2
+    6 a run relay send 2
+    8 a finish relay send 2
+    8 a idle
+    8 b arrive relay receive 2
+    8 a arrive noise work 3
+    8 a release noise work 3
+    8 a run noise work 3
+    10 a finish noise work 3
+    10 a idle
+    10 b release relay receive 2
+    10 b run relay receive 2
+    12 b finish relay receive 2
+    12 b run victim work 1
+    15 b finish victim work 1
+    15 b idle
+
+    """
+  expect_output("--for 10 --trace guarded", early_handoff, stdout)
+}
+
+test "without guards, an early handoff is bunched, and preempts at once" with scenarios {
+  stdout = """
+    0 a arrive noise work 1
+    0 a arrive relay send 1
+    0 a release relay send 1
+    0 a release noise work 1
+    0 a run noise work 1
+    2 a finish noise work 1
+    2 a run relay send 1
+    4 a finish relay send 1
+    4 a idle
+    4 b arrive relay receive 1
+    4 a arrive noise work 2
+    4 b arrive victim work 1
+    4 b release victim work 1
+    4 b release relay receive 1
+    4 b run relay receive 1
+    4 a release noise work 2
+    4 a run noise work 2
+    6 a finish noise work 2
+    6 a idle
+    6 b finish relay receive 1
+    6 a arrive relay send 2
+    6 b run victim work 1
+    6 a release relay send 2
+    6 a run relay send 2
+    8 a finish relay send 2
+    8 a idle
+    8 b arrive relay receive 2
+    8 a arrive noise work 3
+    8 b bunch relay receive 2
+    8 b run relay receive 2
+    8 a release noise work 3
+    8 a run noise work 3
+    10 a finish noise work 3
+    10 a idle
+    10 b finish relay receive 2
+    10 b run victim work 1
+    15 b finish victim work 1
+    15 b idle
+
+    """
+  expect_output("--for 10 --trace immediate", early_handoff, stdout)
+}
+
+const crane: Str = embed "../examples/crane.chains"
+
+test "a seed always draws the same costs for the crane" with scenarios {
+  stdout = """
+    Rounds start for 6000 ticks, with seed 7.
+
+    processor  stages   load
+    sensors         2  70.0%
+    planner         2  30.0%
+    drives          3  75.7%
+
+                                                          |  guarded               |  immediate
+    chain      stage  processor    cost  share  priority  |    bound  worst  held  |      bound  worst  bunched
+    collision  scan   sensors     4..30     40         1  |       30     30     0  |         30     30        0
+    collision  judge  planner     6..10     14         1  |       40     40     0  |         40     40        0
+    collision  brake  drives          4      6         1  |       44     44     0  |         44     44        0
+    sway       sense  sensors     8..16     50         2  |       46     44     0  |         46     44        0
+    sway       plan   planner         8     25         2  |       64     52     0  |         64     52        0
+    sway       drive  drives     12..14     45         2  |       82     66    16  |         82     66       16
+    trolley    servo  drives     18..22     50         3  |       40     40     0  |         68     54        0
+
+                                         |  guarded                           |  immediate
+    chain      period  deadline  rounds  |    bound  worst  mean  late  safe  |      bound  worst  mean  late  safe
+    collision     100        60      60  |       44     44  30.4     0   yes  |         44     44  30.4     0   yes
+    sway           40       120     150  |       82     66  38.0     0   yes  |         82     66  37.3     0   yes
+    trolley        60        50     100  |       40     40  29.9     0   yes  |         68     54  32.0     1    no
+
+    """
+  expect_output("--for 6000 --seed 7", crane, stdout)
+}
+
+test "without guards, an overload spreads to other chains, which isn't giving up" with scenarios {
+  input = """
+    processor a
+    processor b
+    processor spare
+    chain flood period 10
+      stage send on a cost 11
+      stage receive on b cost 1
+    chain bystander period 20
+      stage work on b cost 5
+    chain later period 50 offset 40
+      stage work on b cost 2
+    """
+  stdout = """
+    Rounds start for 40 ticks, with seed 1.
+
+    processor  stages    load
+    a               1  110.0%  overloaded
+    b               3   39.0%
+    spare           0    0.0%
+
+                                                          |  guarded               |  immediate
+    chain      stage    processor  cost  share  priority  |    bound  worst  held  |      bound  worst  bunched
+    flood      send     a            11      9         1  |     none     14     0  |       none     14        0
+    flood      receive  b             1      1         1  |     none     15     0  |       none     15        0
+    bystander  work     b             5     20         2  |        6      6     0  |       none      6        0
+    later      work     b             2     50         3  |        8      -     0  |       none      -        0
+
+                                         |  guarded                           |  immediate
+    chain      period  deadline  rounds  |    bound  worst  mean  late  safe  |      bound  worst  mean  late  safe
+    flood          10        10       4  |     none     15  13.5     4    no  |       none     15  13.5     4    no
+    bystander      20        20       2  |        6      6   5.5     0   yes  |       none      6   5.5     0    no
+    later          50        50       0  |        8      -     -     0   yes  |       none      -     -     0    no
+
+    """
+  expect_output("--for 40", input, stdout)
+}
+
+test "shares that are all given, and fall short of the deadline, are refused" with scenarios {
+  input = """
+    processor p
+    chain sway period 40
+      stage plan on p cost 3 share 20
+      stage drive on p cost 12 share 19
+    chain lamp period 7
+      stage show on p cost 1
+    """
+  with_tool(() => {
+    expect run_command("", input: input)
+      == refusal("line 2: chain sway's given shares add up to 39, but its deadline is 40")
+  })
+}
+
+test "a stage's lock is refused before its share, even if the share comes first" with scenarios {
+  input = """
+    processor p
+    chain sway period 40
+      stage drive on p cost 12 share 0 uses setpoint for 1
+    """
+  with_tool(() => {
+    expect run_command("", input: input)
+      == refusal("line 3: no lock named setpoint is declared above")
   })
 }
