@@ -2,8 +2,12 @@
 // Liu (1996). A chain's bound is its last stage's.
 part proofs/bounds, proofs/least
 
-import ./blocking { blocking_times, is_blocking }
+import ./blocking { blocking_times }
 import ./gate { Policy }
+import ./justification {
+  Demands, Rival, are_finite_unless_overloaded, are_least, are_sound, earliest_release,
+  is_demand_of, is_least, is_overload, is_spread_within, latest_release, overfill,
+}
 import ./load { Fraction, Load, whole }
 import ./plan { Plan, Task }
 import ./response {
@@ -25,122 +29,6 @@ data Limits {
 pub data Bounds {
   by_task: List<i128?>,  // none where no finite bound was found
   gave_up: Bool,         // a limit on the search may have left some of them too large, or none
-}
-
-// What an analysis supposes of each processor's stages, in order of priority.
-pub spec data Demands { ranked: List<List<Demand>> }
-
-pub spec fn are_sound(plan: Plan, policy: Policy, bounds: [i128?]) -> Bool {
-  any demands: Demands { demands.justify(plan, policy, bounds) }
-}
-
-pub spec fn Demands.describe(self, plan: Plan) -> Bool {
-  @ranked.size == plan.ranked.size
-    and (every processor, indexes in plan.ranked { @ranked[processor].size == indexes.size })
-    and every task in plan.tasks {
-      is_demand_of(plan, task, @ranked[task.processor][task.priority])
-    }
-}
-
-pub spec fn is_demand_of(plan: Plan, task: Task, demand: Demand) -> Bool {
-  (demand.period == task.period and demand.cost == task.cost.worst)
-    and demand.is_message == (task.hold is :bus)
-    and is_blocking(plan.tasks, task, demand.blocking)
-}
-
-pub spec fn Demands.justify(self, plan: Plan, policy: Policy, bounds: [i128?]) -> Bool {
-  @describe(plan)
-    and bounds.size == plan.tasks.size
-    and every index in 0..bounds.size { @justify_one(plan, policy, bounds, index) }
-}
-
-// A finite bound leaves time to respond after the latest release. Without guards, that has to allow
-// for the spread of every more urgent stage's releases.
-pub spec fn Demands.justify_one(
-  self,
-  plan: Plan,
-  policy: Policy,
-  bounds: [i128?],
-  index: Int,
-) -> Bool {
-  require @describe(plan), 0 <= index < bounds.size, index < plan.tasks.size
-
-  bound = bounds[index] else return true
-  release = latest_release(plan, bounds, index) else return false
-  task = plan.tasks[index]
-  ranked = @ranked[task.processor]
-  responds_within(ranked[task.priority], ranked[..task.priority], bound - release)
-    and (policy == :guarded or every higher in 0..task.priority {
-      is_spread_within(plan, bounds, plan.ranked[task.processor][higher], ranked[higher].jitter)
-    })
-}
-
-pub spec fn is_spread_within(plan: Plan, bounds: [i128?], index: Int, jitter: Int) -> Bool {
-  0 <= index < min(bounds.size, plan.tasks.size)
-    and latest_release(plan, bounds, index) is some(latest)
-    and latest <= earliest_release(plan, index) + jitter
-}
-
-pub spec fn latest_release(plan: Plan, bounds: [i128?], index: Int) -> i128? {
-  require 0 <= index < bounds.size, index < plan.tasks.size
-
-  if plan.tasks[index].position == 0 { 0 } else { bounds[index - 1] }
-}
-
-pub spec fn earliest_release(plan: Plan, index: Int) -> Int {
-  require 0 <= index < plan.tasks.size
-  decreases index
-  claim result >= 0
-
-  if plan.tasks[index].position == 0 { return 0 }
-  earliest_release(plan, index - 1) + plan.tasks[index - 1].cost.best
-}
-
-// Over some span of whole periods, these stages need more than all of it.
-spec fn is_overload(stages: [Demand]) -> Bool {
-  any span: Multiple { overfill(stages, span.value) }
-}
-
-spec fn overfill(stages: [Demand], span: Int) -> Bool {
-  is_common_multiple(stages, span) and steady_work(stages, span) > span
-}
-
-// A task lacks a bound only if the one before it does, or if it and the more urgent ones on its
-// processor are an overload.
-spec fn Demands.excuse_one(self, plan: Plan, bounds: [i128?], index: Int) -> Bool {
-  require @describe(plan), 0 <= index < bounds.size, index < plan.tasks.size
-
-  task = plan.tasks[index]
-  bounds[index] is not none
-    or latest_release(plan, bounds, index) is none
-    or any count in 1..task.priority + 2 { is_overload(@ranked[task.processor][..count]) }
-}
-
-spec fn are_finite_unless_overloaded(plan: Plan, bounds: [i128?]) -> Bool {
-  any demands: Demands {
-    demands.describe(plan)
-      and bounds.size == plan.tasks.size
-      and every index in 0..bounds.size { demands.excuse_one(plan, bounds, index) }
-  }
-}
-
-// Any other bounds, and what they suppose.
-spec data Rival { demands: Demands, bounds: List<i128?> }
-
-// However long it searched, no analysis could justify a smaller bound for this task.
-spec fn is_least(plan: Plan, policy: Policy, index: Int, bound: Int) -> Bool {
-  every rival: Rival {
-    if rival.demands.justify(plan, policy, rival.bounds)
-        and rival.bounds.get(index) is some(some(other)) {
-      bound <= other
-    }
-  }
-}
-
-spec fn are_least(plan: Plan, policy: Policy, bounds: [i128?]) -> Bool {
-  every index, found in bounds {
-    if found is some(bound) { is_least(plan, policy, index, bound) }
-  }
 }
 
 pub fn finish_bounds(plan: Plan, policy: Policy) -> Bounds {

@@ -6,7 +6,7 @@
 part proofs/holds, proofs/timing
 
 import ./blocking { are_blocking_times, can_block, covers_blocking }
-import ./bounds { Demands, are_sound, earliest_release, is_spread_within, latest_release }
+import ./justification { Demands, are_sound, earliest_release, is_spread_within, latest_release }
 import ./machine { Event, Run }
 import ./plan { Plan, Task, has_ceiling }
 import ./response { Demand, fits_by, has_room, most_work }
