@@ -130,7 +130,7 @@ fn guarded_bounds(plan: Plan, limits: Limits) -> Bounds {
 // What's known so far of one processor, when there are no guards. Its lists are by priority.
 type Estimate {
   demands: List<Demand>,
-  spares: List<Fraction>,  // ends before the first stage that has no bound
+  spares: List<Fraction>,  // ends before the first stage that's ruled out, and so has no bound
   is_stale: List<Bool>,
   responses: ProofOnly<List<i128>>,  // as last worked out
 }
@@ -148,11 +148,7 @@ fn immediate_bounds(plan: Plan, limits: Limits) -> Bounds {
   claim are_sound(plan, :immediate, result.by_task)
   claim result.gave_up or are_least(plan, :immediate, result.by_task)
 
-  // A stage that an overload reaches isn't searched, so no limit is blamed for its lack of a bound.
-  demands = periodic_demands(plan)
-  spares = demands.map(ranked => spare_fractions(ranked))
-  clear = clear_of_overloads(plan, spares.map(fractions => fractions.size))
-  var estimates = List.filled_by(demands.size, at => Estimate(demands[at], spares[at][..clear[at]]))
+  var estimates = first_estimates(plan)
   var bounds = List<i128?>.filled(plan.tasks.size, 0), raises = List.filled(plan.tasks.size, 0)
   earliest = earliest_releases(plan)
   prove every index in 0..plan.tasks.size {
@@ -166,9 +162,6 @@ fn immediate_bounds(plan: Plan, limits: Limits) -> Bounds {
   while not is_settled {
     // A pass that raises no jitter leaves no bound stale.
     invariant if is_settled { are_fresh(plan, estimates, bounds, plan.tasks.size) }
-
-    // What an overload reaches stays without a bound.
-    invariant every at, estimate in estimates { estimate.spares.size <= clear[at] }
 
     is_settled = true
     for index, task in plan.tasks {
@@ -197,8 +190,10 @@ fn immediate_bounds(plan: Plan, limits: Limits) -> Bounds {
       bounds[index] = if raises[index] <= limits.raises { found } else { none }
 
       // A bound that's too large raises others, so the doubt stays even if it's overtaken later.
-      is_exact = bounds[index] is not none and response is some(searched) and searched.is_exact
-      if not is_exact and task.priority < clear[task.processor] { gave_up = true }
+      if response is some(searched) and (bounds[index] is none or not searched.is_exact) {
+        gave_up = true
+      }
+
       if not gave_up and response is some(searched) {
         proof raise_is_least(plan, estimates, index, searched.time)
       }
@@ -212,6 +207,7 @@ fn immediate_bounds(plan: Plan, limits: Limits) -> Bounds {
         none
       }
 
+      if jitter is none and estimates[next.processor].can_bound(next.priority) { gave_up = true }
       estimates[next.processor].set_jitter(next.priority, jitter)
       is_settled = false
     }
@@ -219,6 +215,15 @@ fn immediate_bounds(plan: Plan, limits: Limits) -> Bounds {
 
   proof settled_bounds_are_sound(plan, estimates, bounds)
   Bounds { by_task: bounds, gave_up }
+}
+
+// A stage that an overload reaches is ruled out here, before any search. So a stage that's ruled
+// out later was lost to a limit, and no limit is blamed for what an overload did.
+fn first_estimates(plan: Plan) -> List<Estimate> {
+  demands = periodic_demands(plan)
+  spares = demands.map(ranked => spare_fractions(ranked))
+  clear = clear_of_overloads(plan, spares.map(fractions => fractions.size))
+  List.filled_by(demands.size, at => Estimate(demands[at], spares[at][..clear[at]]))
 }
 
 // How many of each processor's most urgent stages no overload reaches, given how many fit on it.
@@ -269,7 +274,9 @@ fn Estimate.new(demands: [Demand], spares: [Fraction]) -> Estimate {
   }
 }
 
-// Works out a stage's response time again.
+fn Estimate.can_bound(self, priority: Size) -> Bool { priority < @spares.size }
+
+// Works out a stage's response time again, unless it's ruled out.
 fn Estimate.refresh(edit self, priority: Size, edit steps_left: Int) -> Response? {
   claim @demands == old @demands and @spares == old @spares
   claim priority < @demands.size and @is_stale == (old @is_stale).with_item_at(priority, false)
