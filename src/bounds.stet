@@ -127,30 +127,35 @@ fn guarded_bounds(plan: Plan, limits: Limits) -> Bounds {
   Bounds { by_task: bounds, gave_up }
 }
 
-// What's known so far of one processor, when there are no guards. Its lists are by priority.
-type Estimate {
-  demands: List<Demand>,
-  spares: List<Fraction>,  // ends before the first stage that's ruled out, and so has no bound
-  is_stale: List<Bool>,
-  responses: ProofOnly<List<i128>>,  // as last worked out
-}
-  claim are_spares(@demands, @spares)
-  claim @is_stale.size == @demands.size and @responses.size == @demands.size
-  claim every priority in 0..@spares.size {
-    demand = @demands[priority]
-    @is_stale[priority]
-      or responds_within(demand, @demands[..priority], @responses[priority] - demand.jitter)
-  }
-
 // Without guards, the spread of a stage's finishing times is its successor's jitter, which delays
 // less urgent stages, and so on. Bounds start low, and are raised until they all hold together.
 fn immediate_bounds(plan: Plan, limits: Limits) -> Bounds {
   claim are_sound(plan, :immediate, result.by_task)
   claim result.gave_up or are_least(plan, :immediate, result.by_task)
 
-  var estimates = first_estimates(plan)
-  var bounds = List<i128?>.filled(plan.tasks.size, 0), raises = List.filled(plan.tasks.size, 0)
-  earliest = earliest_releases(plan)
+  var draft = Draft(plan, limits)
+  loop {
+    invariant draft.is_valid(plan)
+
+    if not draft.make_pass(plan) { break }
+  }
+
+  proof settled_bounds_are_sound(plan, draft.estimates, draft.bounds)
+  Bounds { by_task: draft.bounds, gave_up: draft.gave_up }
+}
+
+// The bounds without guards, as far as they've been raised.
+type Draft {
+  bounds: List<i128?>,        // by task
+  earliest: List<i128>,       // how soon after the start of a round each task can be released
+  estimates: List<Estimate>,  // by processor
+  budget: Budget,
+  gave_up: Bool = false,
+}
+
+fn Draft.new(plan: Plan, limits: Limits) -> Draft {
+  claim result.is_valid(plan)
+
   prove every index in 0..plan.tasks.size {
     is_least(plan, :immediate, index, 0)
       and is_least_release(plan, :immediate, index, earliest_release(plan, index))
@@ -158,67 +163,111 @@ fn immediate_bounds(plan: Plan, limits: Limits) -> Bounds {
     earliest_is_least(plan, index)
   }
 
-  var is_settled = false, gave_up = false, effort_left: Int = limits.effort
-  while not is_settled {
-    // A pass that raises no jitter leaves no bound stale.
-    invariant if is_settled { are_fresh(plan, estimates, bounds, plan.tasks.size) }
-
-    is_settled = true
-    for index, task in plan.tasks {
-      invariant are_consistent(plan, estimates, bounds)
-
-      // Until this pass raises a jitter, the bounds that it has been through stay fresh.
-      invariant if is_settled { are_fresh(plan, estimates, bounds, index) }
-
-      // Exact searches never overshoot.
-      invariant gave_up
-        or (are_least(plan, :immediate, bounds) and are_least_jitters(plan, estimates))
-
-      known = bounds[index] else continue
-      if not estimates[task.processor].is_stale[task.priority] { continue }
-
-      is_repeat = raises[index] > 0
-      steps = if is_repeat and effort_left <= 0 { 0 } else { limits.steps }
-      var steps_left: Int = steps
-      response = estimates[task.processor].refresh(task.priority, edit steps_left)
-      if is_repeat { effort_left -= (steps - steps_left) * task.priority }
-
-      found = response.map(searched => earliest[index] + searched.time)
-      if found is some(bound) and bound <= known { continue }
-
-      raises[index] += 1
-      bounds[index] = if raises[index] <= limits.raises { found } else { none }
-
-      // A bound that's too large raises others, so the doubt stays even if it's overtaken later.
-      if response is some(searched) and (bounds[index] is none or not searched.is_exact) {
-        gave_up = true
-      }
-
-      if not gave_up and response is some(searched) {
-        proof raise_is_least(plan, estimates, index, searched.time)
-      }
-
-      if task.is_last { continue }
-
-      next = plan.tasks[index + 1]
-      jitter = if bounds[index] is some(bound) {
-        Jitter.of(bound - earliest[index + 1])
-      } else {
-        none
-      }
-
-      if jitter is none and estimates[next.processor].can_bound(next.priority) { gave_up = true }
-      estimates[next.processor].set_jitter(next.priority, jitter)
-      is_settled = false
-    }
+  Draft {
+    bounds: List<i128?>.filled(plan.tasks.size, 0),
+    earliest: earliest_releases(plan),
+    estimates: first_estimates(plan),
+    budget: Budget(limits, plan.tasks.size),
   }
-
-  proof settled_bounds_are_sound(plan, estimates, bounds)
-  Bounds { by_task: bounds, gave_up }
 }
 
-// A stage that an overload reaches is ruled out here, before any search. So a stage that's ruled
-// out later was lost to a limit, and no limit is blamed for what an overload did.
+// Works out each stale bound again. Returns whether that changed a jitter, which calls for another
+// pass.
+fn Draft.make_pass(edit self, plan: Plan) -> Bool {
+  proved require @is_valid(plan)
+  claim @is_valid(plan)
+  claim result or are_fresh(plan, @estimates, @bounds, plan.tasks.size)
+
+  var changed_jitter = false
+  for index, task in plan.tasks {
+    invariant @is_valid(plan)
+
+    // Until this pass changes a jitter, the bounds that it has been through stay fresh.
+    invariant changed_jitter or are_fresh(plan, @estimates, @bounds, index)
+
+    known = @bounds[index] else continue
+    if not @estimates[task.processor].is_stale[task.priority] { continue }
+
+    if @search(index, task) is some(response) {
+      bound = @earliest[index] + response.time
+      if bound <= known { continue }
+      @raise(index, bound, response.is_exact)
+      if not @gave_up {
+        proof raise_is_least(plan, @estimates, index, response.time)
+      }
+    } else {
+      @bounds[index] = none
+    }
+
+    if task.is_last { continue }
+    @hand_on_jitter(index, next: plan.tasks[index + 1])
+    changed_jitter = true
+  }
+
+  changed_jitter
+}
+
+// Works out a task's response with the steps that the budget allows, unless it's ruled out.
+fn Draft.search(edit self, index: Size, task: Task) -> Response? {
+  steps = @budget.steps_for(index)
+  var steps_left: Int = steps
+  response = @estimates[task.processor].refresh(task.priority, edit steps_left)
+  @budget.spend(index, visits: (steps - steps_left) * task.priority)
+  response
+}
+
+// A bound that's too large raises others, so the doubt stays even if it's overtaken later.
+fn Draft.raise(edit self, index: Size, bound: i128, is_exact: Bool) {
+  is_allowed = @budget.take_raise(index)
+  @bounds[index] = if is_allowed { bound } else { none }
+  if not (is_allowed and is_exact) { @gave_up = true }
+}
+
+// Gives the next stage of a task's chain the jitter that follows from the task's bound.
+fn Draft.hand_on_jitter(edit self, index: Size, next: Task) {
+  jitter = if @bounds[index] is some(bound) {
+    Jitter.of(bound - @earliest[index + 1])
+  } else {
+    none
+  }
+
+  edit estimate = @estimates[next.processor]
+
+  // What an overload reaches was ruled out from the start, so this stage is being lost to a limit.
+  if jitter is none and estimate.can_bound(next.priority) { @gave_up = true }
+  estimate.set_jitter(next.priority, jitter)
+}
+
+// How much of its limits a draft has used.
+type Budget {
+  limits: Limits,
+  effort: Int = 0,
+  raises: List<Int>,  // by task
+}
+
+fn Budget.new(limits: Limits, task_count: Size) -> Budget {
+  Budget { limits, raises: List.filled(task_count, 0) }
+}
+
+// A task's first search costs no effort, and always gets all of its steps.
+fn Budget.is_repeat(self, index: Size) -> Bool { @raises[index] > 0 }
+
+fn Budget.steps_for(self, index: Size) -> Size {
+  if @is_repeat(index) and @effort >= @limits.effort { 0 } else { @limits.steps }
+}
+
+fn Budget.spend(edit self, index: Size, visits: Int) {
+  if @is_repeat(index) { @effort += visits }
+}
+
+// Counts a raise of this task's bound, and returns whether it's within the limit.
+fn Budget.take_raise(edit self, index: Size) -> Bool {
+  @raises[index] += 1
+  @raises[index] <= @limits.raises
+}
+
+// A stage that an overload reaches is ruled out before any search, so that no limit is blamed for
+// its lack of a bound.
 fn first_estimates(plan: Plan) -> List<Estimate> {
   demands = periodic_demands(plan)
   spares = demands.map(ranked => spare_fractions(ranked))
@@ -245,7 +294,6 @@ fn clear_of_overloads(plan: Plan, fitting: [Size]) -> List<Size> {
   counts
 }
 
-// How soon after the start of a round each task can be released.
 fn earliest_releases(plan: Plan) -> List<i128> {
   claim result.size == plan.tasks.size
   claim every index, release in result { release == earliest_release(plan, index) }
@@ -261,6 +309,21 @@ fn earliest_releases(plan: Plan) -> List<i128> {
 
   releases
 }
+
+// What's known so far of one processor, when there are no guards. Its lists are by priority.
+type Estimate {
+  demands: List<Demand>,
+  spares: List<Fraction>,  // ends before the first stage that's ruled out, and so has no bound
+  is_stale: List<Bool>,
+  responses: ProofOnly<List<i128>>,  // as last worked out
+}
+  claim are_spares(@demands, @spares)
+  claim @is_stale.size == @demands.size and @responses.size == @demands.size
+  claim every priority in 0..@spares.size {
+    demand = @demands[priority]
+    @is_stale[priority]
+      or responds_within(demand, @demands[..priority], @responses[priority] - demand.jitter)
+  }
 
 fn Estimate.new(demands: [Demand], spares: [Fraction]) -> Estimate {
   proved require are_spares(demands, spares)

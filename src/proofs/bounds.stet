@@ -50,6 +50,14 @@ proof fn jitter_leaves_the_same(earlier: [Demand], demands: [Demand], priority: 
   claim leaves(demands[priority], demands[..priority], spare)
 }
 
+// What holds of a draft between one task and the next. Exact searches never overshoot.
+spec fn Draft.is_valid(self, plan: Plan) -> Bool {
+  @earliest.size == plan.tasks.size
+    and (every index, release in @earliest { release == earliest_release(plan, index) })
+    and are_consistent(plan, @estimates, @bounds)
+    and (@gave_up or (are_least(plan, :immediate, @bounds) and are_least_jitters(plan, @estimates)))
+}
+
 // Each jitter covers the bound before it, and each bound covers its response, unless that's stale.
 spec fn are_consistent(plan: Plan, estimates: [Estimate], bounds: [i128?]) -> Bool {
   estimates.size == plan.ranked.size
