@@ -1,6 +1,9 @@
 // The longest that one stage can take to respond, among the more urgent stages on its processor.
 // This is busy-window analysis (Lehoczky, 1990), with release jitter (Tindell, 1994), and with
 // messages that can't be preempted (Davis and others, 2007).
+//
+// A busy spell lasts while the stage or a more urgent one has work. A window is a stretch of time
+// from the start of that spell, which may or may not have room for some round.
 part proofs/response
 
 import ./load { Fraction, whole }
@@ -91,7 +94,7 @@ pub spec fn leaves_over(stage: Demand, higher: [Demand], spare: Int, span: Int) 
     and stage.cost * span <= stage.period * free
 }
 
-// On a processor that's nearly full, a busy window can last for the product of the periods. So the
+// On a processor that's nearly full, a busy spell can last for the product of the periods. So the
 // exact search stops after this many steps, and a looser formula covers the rounds that are left.
 pub const max_steps = 10_000
 
@@ -115,118 +118,58 @@ pub fn response_time(
     not responds_within(stage, higher, result.time - stage.jitter - 1)
   }
 
-  // The rounds before `round` have room in `cleared`, and `round` has none in less than `window`.
-  var worst = 0, round = 0, cleared = 0, window = least_window(stage, spare)
-  var spell: Int = stage.cost, surplus: i128 = 0
+  var search = Search(stage, higher, spare)
+  while search.skip_backlog(edit steps_left) or search.time_round(edit steps_left) {
+    invariant search.stage == stage and search.higher == higher
+
+    if search.has_seen_worst(edit steps_left) {
+      return Response { time: search.worst, is_exact: true }
+    }
+  }
+
+  // A limit has stopped the search, so the looser formula covers the rounds that are left.
+  Response { time: search.loose_bound(), is_exact: false }
+}
+
+// Goes through a stage's rounds in order, from the start of a busy spell.
+type Search {
+  stage: Demand,
+  higher: [Demand],
+  spare: Fraction,
+  surplus: i128,  // of all of `higher`
+
+  round: Int = 0,          // the next one to look at
+  worst: Int = 0,          // the longest response of the rounds before it
+  cleared: Int = 0,        // a window that has room for those rounds
+  is_tight: Bool = false,  // no shorter window has room for them
+
+  window: Int,  // the next round has no room in a shorter one
+  spell: Int,   // how far the search for the end of the plain busy spell has got
+}
+  claim leaves(@stage, @higher, @spare) and @surplus == total_surplus(@higher)
+  claim @round >= 0 and @cleared >= 0 and @window >= 1 and @spell >= 1
+  claim first_rounds_fit(@stage, @higher, @round, @worst - @stage.jitter)
+  claim not responds_within(@stage, @higher, @worst - @stage.jitter - 1)
+  claim lacks_room_before(@stage, @higher, @round, @window)
+  claim lacks_room_before(@stage, @higher, @round, @spell)
+    or (@round == 0 and @spell == @stage.cost)
+  claim if @is_tight {
+    @round >= 1
+      and @cleared >= 1
+      and has_room(@stage, @higher, @round - 1, @cleared)
+      and lacks_room_before(@stage, @higher, @round, @cleared)
+  }
+
+fn Search.new(stage: Demand, higher: [Demand], spare: Fraction) -> Search {
+  proved require leaves(stage, higher, spare)
+  claim result.stage == stage and result.higher == higher
+
+  var surplus: i128 = 0
   for other in higher { surplus += other.surplus }
+  window = least_window(stage, spare)
   prove not fits_by(stage, higher, 0, -stage.jitter - 1)
   proof blocking_takes_time(stage, higher, spare, window)
-
-  loop {
-    invariant round >= 0 and cleared >= 0 and window >= 1 and spell >= 1
-    invariant first_rounds_fit(stage, higher, round, worst - stage.jitter)
-    invariant lacks_room_before(stage, higher, round, window)
-    invariant lacks_room_before(stage, higher, round, spell) or (round == 0 and spell == stage.cost)
-    invariant not responds_within(stage, higher, worst - stage.jitter - 1)
-
-    var next =
-      skip_backlog(stage, higher, round, worst - stage.jitter, edit cleared, edit steps_left)
-    if next == round {
-      if not find_room(stage, higher, round, edit window, edit steps_left) { break }
-      proof round_takes_time(stage, higher, round, window)
-      worst = max(worst, window + stage.tail() + stage.jitter - round * stage.period)
-      cleared = window
-      next += 1
-      prove first_rounds_fit(stage, higher, next, worst - stage.jitter)
-
-      // For a stage that has no blocking and no tail, the window is the plain busy spell so far.
-      if stage.blocking == 0 and stage.tail() == 0 {
-        spell = window
-        if spell <= next * stage.period {
-          proof window_closes(stage, higher, next, spell, worst - stage.jitter)
-          return Response { time: worst, is_exact: true }
-        }
-      }
-    }
-
-    proof later_rounds_need_more(stage, higher, round, next, window)
-    prove lacks_room_before(stage, higher, next, spell)
-    window += (next - round) * stage.cost
-    round = next
-    prove first_rounds_fit(stage, higher, round, worst - stage.jitter)
-
-    // No round is slower than the worst of those in a plain busy spell.
-    if plain_spell_ends(stage, higher, round, edit spell, edit steps_left) {
-      proof window_closes(stage, higher, round, spell, worst - stage.jitter)
-      return Response { time: worst, is_exact: true }
-    }
-
-    // With jitter, a full processor's spell never ends. But once all the periods line up again, no
-    // round is slower than its counterpart so far.
-    if higher.all(other => round * stage.period % other.period == 0) {
-      proof periods_line_up(stage, higher, spare, round, worst - stage.jitter)
-      return Response { time: worst, is_exact: true }
-    }
-
-    if later_rounds_bound(stage, round, surplus, spare) <= worst { break }
-
-    // The rounds so far keep the processor busy until then.
-    window = max(window, spell)
-  }
-
-  bound = max(i128(worst), later_rounds_bound(stage, round, surplus, spare))
-  proof later_rounds_fit(stage, higher, spare, round, bound - stage.jitter)
-  Response { time: bound, is_exact: bound == worst }
-}
-
-// Grows the window until it has room for this round. Returns false if a limit stops it first.
-fn find_room(
-  stage: Demand,
-  higher: [Demand],
-  round: Int,
-  edit window: Int,
-  edit steps_left: Int,
-) -> Bool {
-  proved require window >= 1
-  proved require lacks_room_before(stage, higher, round, window)
-  claim window >= 1 and if result { has_room(stage, higher, round, window) }
-  claim lacks_room_before(stage, higher, round, window)
-  claim if result { window <= max_window }
-
-  while steps_left > 0 and window <= max_window {
-    steps_left -= 1
-    needed = stage.blocking + (round + 1) * stage.cost - stage.tail() + interference(higher, window)
-    if needed <= window { return true }
-    proof window_grows(stage, higher, round, window, needed)
-    window = needed
-  }
-
-  false
-}
-
-// Whether a busy spell ends within this many rounds, if it has no blocking and each round counts in
-// full. Blocking can make the real spell far longer, and a message's window leaves out what's
-// released during its tail. `length` is how far the search for that spell has got.
-fn plain_spell_ends(
-  stage: Demand,
-  higher: [Demand],
-  rounds: Int,
-  edit length: Int,
-  edit steps_left: Int,
-) -> Bool {
-  proved require length >= 1 and lacks_room_before(stage, higher, rounds, length)
-  claim length >= 1 and if result { is_plain_spell(stage, higher, rounds, length) }
-  claim lacks_room_before(stage, higher, rounds, length)
-
-  while steps_left > 0 and length <= min(rounds * stage.period, max_window) {
-    steps_left -= 1
-    needed = length.ceil_div(stage.period) * stage.cost + interference(higher, length)
-    if needed <= length { return true }
-    proof window_grows(stage, higher, rounds, length, needed)
-    length = needed
-  }
-
-  false
+  Search { stage, higher, spare, surplus, window, spell: stage.cost }
 }
 
 // No shorter window has room for the first round. On a nearly full processor, the search would use
@@ -240,47 +183,140 @@ fn least_window(stage: Demand, spare: Fraction) -> Int {
 }
 
 // Thousands of a quick stage's rounds can pile up behind one long preemption, and then finish in a
-// row. This looks for a window that's longer than `cleared`, and ends by the time that round
-// `first` is due. Each round that has room in it fits by `delay`, and the result is the next one.
-fn skip_backlog(
-  stage: Demand,
-  higher: [Demand],
-  first: Int,
-  delay: Int,
-  edit cleared: Int,
-  edit steps_left: Int,
-) -> Int {
-  proved require first >= 0 and cleared >= 0
-  claim result >= first and cleared >= 0
-  claim every round in first..result { fits_by(stage, higher, round, delay) }
+// row. This looks for a window that's longer than `cleared`, and ends by the time that the next
+// round is due. No round that has room in it is slower than `worst`, so it passes all of those.
+// Returns whether there were any.
+fn Search.skip_backlog(edit self, edit steps_left: Int) -> Bool {
+  claim @stage == old @stage and @higher == old @higher and if result { @round >= 1 }
 
   // A look that ends just after another long preemption finds no room, but a shorter one may, even
   // if it's far less than a period long. A small backlog is worth few looks, since on a nearly full
   // processor most of them fail, and use up the steps.
-  var reach = min(first * stage.period + delay - stage.tail(), max_window) - cleared
-  waiting = (cleared + stage.jitter - 1) / stage.period - first
-  var looks = max(waiting / 4, 1)
-  while reach >= stage.cost and looks > 0 and steps_left > 0 {
+  due = @round * @stage.period + @worst - @stage.jitter - @stage.tail()
+  waiting = (@cleared + @stage.jitter - 1) / @stage.period - @round
+  var reach = min(due, max_window) - @cleared, looks = max(waiting / 4, 1)
+  while reach >= @stage.cost and looks > 0 and steps_left > 0 {
     steps_left -= 1
     looks -= 1
-    end = cleared + reach
-    with_room = (end + stage.tail() - stage.blocking - interference(higher, end)) / stage.cost
-    done = min(with_room, end.ceil_div(stage.period))
-    if done > first {
-      cleared = end
-      return min(done, end_of_cycle(stage, higher, first))
+    end = @cleared + reach
+    with_room = (end + @stage.tail() - @stage.blocking - interference(@higher, end)) / @stage.cost
+    done = min(with_room, end.ceil_div(@stage.period))
+    if done > @round {
+      @move_to(min(done, end_of_cycle(@stage, @higher, @round)), cleared: end, is_tight: false)
+      return true
     }
 
     reach /= 2
   }
 
-  first
+  false
+}
+
+// Finds the next round's response, by growing its window until it has room, and then passes that
+// round. Returns false if a limit stops it first.
+fn Search.time_round(edit self, edit steps_left: Int) -> Bool {
+  claim @stage == old @stage and @higher == old @higher and if result { @round >= 1 }
+
+  own_work = @stage.blocking + (@round + 1) * @stage.cost - @stage.tail()
+  while steps_left > 0 and @window <= max_window {
+    steps_left -= 1
+    needed = own_work + interference(@higher, @window)
+    if needed <= @window {
+      proof round_takes_time(@stage, @higher, @round, @window)
+      @worst = max(@worst, @window + @stage.tail() + @stage.jitter - @round * @stage.period)
+      @move_to(@round + 1, cleared: @window, is_tight: true)
+      return true
+    }
+
+    proof window_grows(@stage, @higher, @round, @window, needed)
+    @window = needed
+  }
+
+  false
+}
+
+// Passes the rounds before `next`, which have room in `cleared`.
+fn Search.move_to(edit self, next: Int, cleared: Int, is_tight: Bool) {
+  proved require next > @round and cleared >= 1
+  proved require first_rounds_fit(@stage, @higher, next, @worst - @stage.jitter)
+  proved require if is_tight {
+    cleared == @window and has_room(@stage, @higher, next - 1, cleared)
+  }
+
+  proof later_rounds_need_more(@stage, @higher, @round, next, @window)
+  prove lacks_room_before(@stage, @higher, next, @spell)
+  @window += (next - @round) * @stage.cost
+  @round = next
+  @cleared = cleared
+  @is_tight = is_tight
+}
+
+// Whether no later round can be slower than the worst so far, which is then the exact response.
+fn Search.has_seen_worst(edit self, edit steps_left: Int) -> Bool {
+  proved require @round >= 1
+  claim @stage == old @stage and @higher == old @higher
+  claim if result { responds_within(@stage, @higher, @worst - @stage.jitter) }
+
+  // No round is slower than the worst of those in a plain busy spell.
+  if @plain_spell_ends(edit steps_left) {
+    proof spell_repeats(@stage, @higher, @round, @spell, @worst - @stage.jitter)
+    return true
+  }
+
+  // With jitter, a full processor's spell never ends. But once all the periods line up again, no
+  // round is slower than its counterpart so far.
+  if @higher.all(other => @round * @stage.period % other.period == 0) {
+    proof periods_line_up(@stage, @higher, @spare, @round, @worst - @stage.jitter)
+    return true
+  }
+
+  // The looser formula is never too small. So if even that allows no later round to be slower, none
+  // is.
+  @loose_bound() == @worst
+}
+
+// Whether the plain busy spell ends within the rounds so far. That's the spell with no blocking, in
+// which each round counts in full. Blocking can make the real spell far longer, and a message's
+// window leaves out what's released during its tail.
+fn Search.plain_spell_ends(edit self, edit steps_left: Int) -> Bool {
+  proved require @round >= 1
+  claim @stage == old @stage and @higher == old @higher and @round == old @round
+  claim if result { is_plain_spell(@stage, @higher, @round, @spell) }
+
+  // With no blocking and no tail, the shortest window for these rounds is the spell so far, and it
+  // takes no steps to find.
+  next_period = @round * @stage.period
+  if @is_tight and @stage.blocking == 0 and @stage.tail() == 0 {
+    @spell = @cleared
+    return @spell <= next_period
+  }
+
+  while steps_left > 0 and @spell <= min(next_period, max_window) {
+    steps_left -= 1
+    needed = @spell.ceil_div(@stage.period) * @stage.cost + interference(@higher, @spell)
+    if needed <= @spell { return true }
+    proof window_grows(@stage, @higher, @round, @spell, needed)
+    @spell = needed
+  }
+
+  // The rounds so far keep the processor busy until then.
+  @window = max(@window, @spell)
+  false
+}
+
+// Bounds every round's response, using the looser formula for those that haven't been passed.
+fn Search.loose_bound(self) -> i128 {
+  claim responds_within(@stage, @higher, result - @stage.jitter)
+
+  bound = max(i128(@worst), later_rounds_bound(@stage, @round, @surplus, @spare))
+  proof later_rounds_fit(@stage, @higher, @spare, @round, bound - @stage.jitter)
+  bound
 }
 
 // The first round after `first` at which all the periods line up. A search can stop there, so it
 // mustn't skip past it.
 fn end_of_cycle(stage: Demand, higher: [Demand], first: Int) -> Int {
-  claim if first >= 0 { result >= first }
+  claim if first >= 0 { result > first or result == Int.max_value() }
 
   var span: Int = stage.period
   for other in higher {
@@ -309,7 +345,7 @@ fn interference(stages: [Demand], window: Int) -> Int {
   work
 }
 
-// Bounds the response of this round of a busy window, by supposing that the surplus comes first and
+// Bounds the response of this round of a busy spell, by supposing that the surplus comes first and
 // that the stage then gets just the spare part of the processor. Each further round adds at most a
 // period to the window, and is released a period later, so this bounds those too.
 fn later_rounds_bound(stage: Demand, round: Int, surplus: i128, spare: Fraction) -> i128 {

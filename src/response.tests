@@ -30,7 +30,7 @@ test "a full processor has a finite bound, however long it stays busy" {
   }
 }
 
-test "the bound is exact on a full processor whose busy window never closes" {
+test "the bound is exact on a full processor whose busy spell never ends" {
   expect bound(Demand(6, 3), [Demand(4, 2, jitter: 1)]) == 8
 }
 
@@ -58,7 +58,7 @@ test "blocking counts once in a busy spell, and lets more urgent rounds in" {
   expect bound(Demand(20, 3, blocking: 2), [Demand(6, 2)]) == 9
 }
 
-test "blocking keeps a full processor's busy window open, and the bound is still exact" {
+test "blocking keeps a full processor's busy spell going, and the bound is still exact" {
   expect bound(Demand(4, 4, blocking: max_ticks), []) == max_ticks + 4
   expect bound(Demand(6, 3, blocking: 1), [Demand(4, 2)]) == 9
 }

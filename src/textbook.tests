@@ -8,7 +8,7 @@ pub fn released_by(stage: Demand, now: Int) -> Int {
   ((now + stage.jitter) / stage.period + 1) * stage.cost
 }
 
-// Visits every round of the busy window, however many there are.
+// Visits every round of the busy spell, however many there are.
 pub fn plain_response(stage: Demand, higher: [Demand]) -> Int {
   search_rounds(stage, higher, Int.max_value()) else panic("no window has that many rounds")
 }
@@ -44,7 +44,7 @@ fn search_rounds(stage: Demand, higher: [Demand], most_rounds: Int) -> Int? {
 }
 
 // Each task's bound, which is none only because of an overload. The result is none if a bound
-// passes `most_ticks`, or a busy window passes `most_rounds`.
+// passes `most_ticks`, or a busy spell passes `most_rounds`.
 pub fn plain_bounds(
   plan: Plan,
   policy: Policy,

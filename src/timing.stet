@@ -2,7 +2,7 @@
 // for less urgent work for longer than its blocking. None of this is built.
 //
 // It goes a step at a time, and shows that no stage's next round is ever overdue. For a round
-// that's released, that's because it's in a busy window, which can't outlast the analysis.
+// that's released, that's because it's in a busy spell, which can't outlast the analysis.
 part proofs/holds, proofs/timing
 
 import ./blocking { are_blocking_times, can_block, covers_blocking }

@@ -14,7 +14,7 @@ spec fn is_plain_spell(stage: Demand, higher: [Demand], rounds: Int, window: Int
     and window.ceil_div(stage.period) * stage.cost + most_work(higher, window) <= window
 }
 
-proof fn window_closes(stage: Demand, higher: [Demand], rounds: Int, window: Int, delay: Int) {
+proof fn spell_repeats(stage: Demand, higher: [Demand], rounds: Int, window: Int, delay: Int) {
   require first_rounds_fit(stage, higher, rounds, delay),
     is_plain_spell(stage, higher, rounds, window)
   claim responds_within(stage, higher, delay)

@@ -72,7 +72,7 @@ spec fn is_quiet(analysis: Analysis, state: State, index: Int) -> Bool {
   state.is_clear(analysis.plan, task.processor, task.priority + 1)
 }
 
-// A task's busy window opens in the latest state that's quiet for it.
+// A task's busy spell begins, and so its window opens, in the latest state that's quiet for it.
 spec fn window_start(analysis: Analysis, steps: [Step], index: Int) -> State {
   require 0 <= index < analysis.plan.tasks.size
 
