@@ -145,7 +145,9 @@ type Search {
 
   window: Int,  // the next round has no room in a shorter one
   spell: Int,   // how far the search for the end of the plain busy spell has got
+  cycle: Cycle = Cycle {},
 }
+  claim @cycle.lines_up(@stage, @higher)
   claim leaves(@stage, @higher, @spare) and @surplus == total_surplus(@higher)
   claim @round >= 0 and @cleared >= 0 and @window >= 1 and @spell >= 1
   claim first_rounds_fit(@stage, @higher, @round, @worst - @stage.jitter)
@@ -187,6 +189,7 @@ fn least_window(stage: Demand, spare: Fraction) -> Int {
 // round is due. No round that has room in it is slower than `worst`, so it passes all of those.
 // Returns whether there were any.
 fn Search.skip_backlog(edit self, edit steps_left: Int) -> Bool {
+  proved require @round < @cycle.rounds
   claim @stage == old @stage and @higher == old @higher and if result { @round >= 1 }
 
   // A look that ends just after another long preemption finds no room, but a shorter one may, even
@@ -202,7 +205,12 @@ fn Search.skip_backlog(edit self, edit steps_left: Int) -> Bool {
     with_room = (end + @stage.tail() - @stage.blocking - interference(@higher, end)) / @stage.cost
     done = min(with_room, end.ceil_div(@stage.period))
     if done > @round {
-      @move_to(min(done, end_of_cycle(@stage, @higher, @round)), cleared: end, is_tight: false)
+      prove every round in @round..done { has_room(@stage, @higher, round, end) }
+      prove first_rounds_fit(@stage, @higher, done, @worst - @stage.jitter)
+
+      // The search can stop at the end of the cycle, so it needn't go further.
+      next = @cycle.end_by(@stage, @higher, done) else done
+      @move_to(next, cleared: end, is_tight: false)
       return true
     }
 
@@ -256,6 +264,7 @@ fn Search.has_seen_worst(edit self, edit steps_left: Int) -> Bool {
   proved require @round >= 1
   claim @stage == old @stage and @higher == old @higher
   claim if result { responds_within(@stage, @higher, @worst - @stage.jitter) }
+  claim result or @round < @cycle.rounds
 
   // No round is slower than the worst of those in a plain busy spell.
   if @plain_spell_ends(edit steps_left) {
@@ -265,8 +274,8 @@ fn Search.has_seen_worst(edit self, edit steps_left: Int) -> Bool {
 
   // With jitter, a full processor's spell never ends. But once all the periods line up again, no
   // round is slower than its counterpart so far.
-  if @higher.all(other => @round * @stage.period % other.period == 0) {
-    proof periods_line_up(@stage, @higher, @spare, @round, @worst - @stage.jitter)
+  if @cycle.end_by(@stage, @higher, @round) is some(count) {
+    proof periods_line_up(@stage, @higher, @spare, count, @worst - @stage.jitter)
     return true
   }
 
@@ -313,18 +322,35 @@ fn Search.loose_bound(self) -> i128 {
   bound
 }
 
-// The first round after `first` at which all the periods line up. A search can stop there, so it
-// mustn't skip past it.
-fn end_of_cycle(stage: Demand, higher: [Demand], first: Int) -> Int {
-  claim if first >= 0 { result > first or result == Int.max_value() }
+// A cycle is the fewest rounds of a stage after which all the periods line up again. It can be
+// vast, and most searches end long before it does, so it's worked out only as far as they need.
+type Cycle {
+  rounds: i128 = 1,
+  counted: Size = 0,  // `rounds` is the cycle of just this many of the more urgent stages
+}
 
-  var span: Int = stage.period
-  for other in higher {
-    span = (span / span.gcd(other.period)).checked_mul(other.period) else return Int.max_value()
+// Returns the round at which the cycle ends, unless that's after `limit`.
+fn Cycle.end_by(edit self, stage: Demand, higher: [Demand], limit: Int) -> Int? {
+  proved require @lines_up(stage, higher)
+  claim @lines_up(stage, higher) and @rounds >= old @rounds
+  claim if result is some(end) {
+    end == @rounds and end <= limit and @counted == higher.size
+  } else {
+    @rounds > limit
   }
 
-  cycle = span / stage.period
-  first - first % cycle + cycle
+  while @rounds <= limit {
+    invariant @lines_up(stage, higher) and @rounds >= old @rounds
+
+    other = higher.get(@counted) else return Int(@rounds)
+    span = Int(@rounds) * stage.period
+    common = other.period.gcd(span % other.period)
+    proof multiple_grows(higher[..@counted], other, span, common)
+    @rounds *= other.period / common
+    @counted += 1
+  }
+
+  none
 }
 
 fn interference(stages: [Demand], window: Int) -> Int {

@@ -210,3 +210,18 @@ test "up to 95% load, a longer search finds no better bound, with periods of any
     }
   }
 }
+
+// Each of `limits` is asked of the same cycle, in turn.
+fn cycle_ends(period: Span, others: [Span], limits: [Int]) -> List<Int?> {
+  var cycle = Cycle {}, ends = List<Int?>()
+  higher = others.map(other => Demand(other, 1))
+  for limit in limits { ends.push(cycle.end_by(Demand(period, 1), higher, limit)) }
+  ends
+}
+
+test cycle_ends {
+  6, [], [0, 1]                                     => [none, 1]
+  6, [2, 3, 6], [1]                                 => [1]
+  6, [4, 9, 8], [1, 11, 12, 99]                     => [none, none, 12, 12]
+  1, [max_ticks, max_ticks - 1], [1 << 40, 1 << 61] => [none, none]
+}
