@@ -330,7 +330,7 @@ type Cycle {
 }
 
 // Returns the round at which the cycle ends, unless that's after `limit`.
-fn Cycle.end_by(edit self, stage: Demand, higher: [Demand], limit: Int) -> Int? {
+inline fn Cycle.end_by(edit self, stage: Demand, higher: [Demand], limit: Int) -> Int? {
   proved require @lines_up(stage, higher)
   claim @lines_up(stage, higher) and @rounds >= old @rounds
   claim if result is some(end) {
@@ -344,9 +344,12 @@ fn Cycle.end_by(edit self, stage: Demand, higher: [Demand], limit: Int) -> Int? 
 
     other = higher.get(@counted) else return Int(@rounds)
     span = Int(@rounds) * stage.period
-    common = other.period.gcd(span % other.period)
-    proof multiple_grows(higher[..@counted], other, span, common)
-    @rounds *= other.period / common
+    if span % other.period != 0 {
+      common = other.period.gcd(span % other.period)
+      proof multiple_grows(higher[..@counted], other, span, common)
+      @rounds *= other.period / common
+    }
+
     @counted += 1
   }
 
@@ -360,11 +363,10 @@ fn interference(stages: [Demand], window: Int) -> Int {
   for at, stage in stages {
     invariant if window >= 1 { work == most_work(stages[..at], window) }
 
-    reach = window + stage.jitter
-    work += if reach <= stage.period {
+    work += if window <= stage.period - stage.jitter {
       stage.cost
     } else {
-      reach.ceil_div(stage.period) * stage.cost
+      (window + stage.jitter).ceil_div(stage.period) * stage.cost
     }
   }
 
