@@ -190,7 +190,7 @@ A finite bound holds either way, and none of these lines changes `safe` or the e
 ## How it works
 A stage's guard is one timestamp, set a period ahead at each release. The next round waits until then, or until its processor goes idle. The bounds come from busy-window analysis, after Sun and Liu, "Synchronization Protocols in Distributed Real-Time Systems" (1996). Locks follow the immediate priority ceiling protocol, and messages are analyzed after Davis and others, "Controller Area Network (CAN) Schedulability Analysis" (2007).
 
-In src/, `plan` sets the priorities and ceilings, `gate` is a guard, `kernel` schedules one processor, `machine` is the simulated hardware, and `blocking`, `bounds` and `response` do the analysis. `rules`, `justification`, `timing` and proofs/ hold only proofs, and add nothing to the program.
+In src/, `plan` sets the priorities and ceilings, `gate` is a guard, `kernel` schedules one processor, `machine` is the simulated hardware, `run_length` chooses and judges a run's length, and `blocking`, `bounds` and `response` do the analysis. `rules`, `justification`, `timing` and proofs/ hold only proofs, and add nothing to the program.
 
 It simulates about ten million runs of a stage each second, in memory that doesn't grow with the run or with a backlog. A very wide workload is far slower: the default run of 400,000 stages on 100,000 processors takes 15 to 25 seconds. The analysis as a whole has no limit. It's quadratic in the stages on one processor, and usually takes under ten seconds for 10,000. It's far slower if most of them find the processor very nearly full: 2,000 stages below one that needs 99.99% of it take half a minute.
 

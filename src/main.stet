@@ -9,6 +9,7 @@ import ./outcome
 import ./parse
 import ./plan { Plan }
 import ./report
+import ./run_length
 import ./workload { Workload }
 
 // Runs periodic task chains across processors, with release guards and without.
@@ -28,7 +29,7 @@ Options is cli.Cli {
 fn execute(options: Options) {
   workload = parse.parse(io.reader_or_stdin(options.file?.path()).read_all())
   plan = Plan(workload)
-  duration = options.duration else machine.default_duration(plan)
+  duration = options.duration else run_length.default_duration(plan)
   if options.trace is some(policy) {
     print_trace(workload, plan, Run { policy, duration, seed: options.seed })
   } else {
@@ -48,7 +49,7 @@ fn print_report(workload: Workload, plan: Plan, duration: Time, options: Options
   })
 
   var heading = "Rounds start for {duration} ticks, with seed {options.seed}.\n"
-  if options.duration is none and machine.is_cut_short(plan, duration) {
+  if options.duration is none and run_length.is_cut_short(plan, duration) {
     heading.add(
       "The default run was cut short, and may miss late rounds. Set its length with --for.\n"
     )
@@ -65,7 +66,7 @@ fn main() -> u8 {
   execute(options) catch e {
     return match e {
       parse.Invalid(invalid) => refuse("line {invalid.line_number}: {invalid.message}")
-      machine.TooLong(run) => refuse(
+      run_length.TooLong(run) => refuse(
         if run.could_be_shortened {
           "the run could overflow the 64-bit clock, so shorten --for"
         } else {
