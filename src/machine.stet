@@ -131,7 +131,7 @@ pub fn simulate<E>(
 
       prove machine.counts_agree(plan)
       prove machine.locks_agree(plan)
-      prove machine.are_scheduled(plan, index)
+      prove machine.are_scheduled_except(plan, index)
       machine.release_all(plan, index, now, observe)
       machine.switch(plan, index, now, observe)
     }
@@ -139,7 +139,7 @@ pub fn simulate<E>(
 }
 
 // Every event goes through here, and has to be one that the rules allow.
-inline fn report<E>(edit history: ProofOnly<History>, event: Event, observe: fn(Event) fails E) {
+inline fn emit<E>(edit history: ProofOnly<History>, event: Event, observe: fn(Event) fails E) {
   proved require history.allows(event)
   claim identical(history, (old history).after(event))
 
@@ -208,7 +208,7 @@ inline fn Machine.wake_next<E>(edit self, plan: Plan, now: Time, observe: fn(Eve
   @touch(index)
   prove @counts_agree(plan)
   prove @locks_agree(plan)
-  prove @are_scheduled(plan, -1)
+  prove @are_scheduled(plan)
   if @processors[index].unlock_at == now { @unlock(plan, index, now, observe) }
   if @processors[index].finish_at != now {
     spec woken = self
@@ -219,7 +219,7 @@ inline fn Machine.wake_next<E>(edit self, plan: Plan, now: Time, observe: fn(Eve
     }
 
     prove @locks_agree(plan)
-    prove @are_scheduled(plan, -1)
+    prove @are_scheduled(plan)
     prove @starts_agree(plan)
     return
   }
@@ -257,7 +257,7 @@ inline fn Machine.unlock<E>(
   processor.unlock_at = off
   if plan.tasks[task].hold is :lock(_) {
     round = processor.kernel.oldest(plan.tasks[task].priority).round
-    report(edit @history, Event { time: now, action: :unlock, task, round }, observe)
+    emit(edit @history, Event { time: now, action: :unlock, task, round }, observe)
   }
 
   prove @fits(plan)
@@ -267,7 +267,7 @@ inline fn Machine.unlock<E>(
   }
 
   prove @locks_agree(plan)
-  prove @are_scheduled(plan, -1)
+  prove @are_scheduled(plan)
   prove @starts_agree(plan)
 }
 
@@ -309,7 +309,7 @@ inline fn Machine.finish<E>(
   progress.work_left = draw(plan.tasks[task].cost, edit progress.costs)
   progress.unlocked_work = unlocked_work(plan.tasks[task], progress.work_left)
 
-  report(edit @history, Event { time: now, action: :finish, task, round: job.round }, observe)
+  emit(edit @history, Event { time: now, action: :finish, task, round: job.round }, observe)
   prove @history.state.tasks == earlier.tasks.with_item_at(task, Tally {
     ..earlier.tasks[task],
     finished: job.round + 1,
@@ -333,11 +333,11 @@ inline fn Machine.finish<E>(
   }
 
   prove @locks_agree(plan)
-  prove @are_scheduled(plan, -1)
+  prove @are_scheduled(plan)
   prove @starts_agree(plan)
   prove @have_all_begun()
   if processor.kernel.running() is none {
-    report(edit @history, Event { time: now, action: :idle, task, round: job.round }, observe)
+    emit(edit @history, Event { time: now, action: :idle, task, round: job.round }, observe)
   }
 
   task
@@ -387,7 +387,7 @@ inline fn Machine.hand_off<E>(
 
   index = plan.tasks[task].processor
   @touch(index)
-  report(
+  emit(
     edit @history,
     Event { time: now, action: :arrive, task, round: @progress[task].arrived },
     observe,
@@ -429,7 +429,7 @@ inline fn Machine.release_all<E>(
     invariant @is_scheduling(plan, run, now, index)
 
     action: Action = if is_bunched { :bunch } else { :release }
-    report(
+    emit(
       edit @history,
       Event { time: now, action, task: tasks[job.priority], round: job.round },
       observe,
@@ -467,14 +467,14 @@ inline fn Machine.switch<E>(
     processor.running = task
     processor.finish_at = now + @progress[task].work_left
     if processor.finish_at == off { panic("a run that could fill the clock is refused") }
-    report(edit @history, Event { time: now, action: :run, task, round: job.round }, observe)
+    emit(edit @history, Event { time: now, action: :run, task, round: job.round }, observe)
 
     processor.unlock_at = off
     if @progress[task].work_left > @progress[task].unlocked_work {
       processor.unlock_at = processor.finish_at - @progress[task].unlocked_work
       is_first_run = processor.kernel.lock()
       if is_first_run and plan.tasks[task].hold is :lock(_) {
-        report(edit @history, Event { time: now, action: :lock, task, round: job.round }, observe)
+        emit(edit @history, Event { time: now, action: :lock, task, round: job.round }, observe)
       }
     }
   }
@@ -488,7 +488,7 @@ inline fn Machine.switch<E>(
   }
 
   prove @locks_agree(plan)
-  prove @are_scheduled(plan, -1)
+  prove @are_scheduled(plan)
   prove @starts_agree(plan)
   prove @has_nothing_due()
   prove @are_choices_fresh(plan)

@@ -11,7 +11,7 @@ spec fn Machine.is_scheduling(self, plan: Plan, run: Run, now: Int, index: Int) 
     and @locks_agree(plan)
     and (@history.run == run and @history.state.now == now)
     and @starts_agree(plan)
-    and @are_scheduled(plan, index)
+    and @are_scheduled_except(plan, index)
     and @has_handed_off()
     and @has_nothing_due()
     and @are_choices_fresh(plan)
@@ -21,7 +21,7 @@ spec fn Machine.is_scheduling(self, plan: Plan, run: Run, now: Int, index: Int) 
 spec fn Machine.agrees(self, plan: Plan) -> Bool { @kernels_agree(plan) and @starts_agree(plan) }
 
 spec fn Machine.kernels_agree(self, plan: Plan) -> Bool {
-  @counts_agree(plan) and @locks_agree(plan) and @are_scheduled(plan, -1)
+  @counts_agree(plan) and @locks_agree(plan) and @are_scheduled(plan)
 }
 
 spec fn Machine.fits(self, plan: Plan) -> Bool {
@@ -137,21 +137,24 @@ spec fn Machine.are_choices_fresh(self, plan: Plan) -> Bool {
 }
 
 // Only a touched processor other than `skipped` is listed, and just once.
-spec fn Machine.are_listed_once(self, skipped: Int) -> Bool {
+spec fn Machine.are_listed_once(self, skipped: Int?) -> Bool {
   (every entry in @touched {
-    entry != skipped and entry < @processors.size and @processors[entry].is_touched
+    skipped != entry and entry < @processors.size and @processors[entry].is_touched
   })
     and every later in 0..@touched.size {
       every earlier in 0..later { @touched[earlier] != @touched[later] }
     }
 }
 
-// Each processor but `skipped` is listed to be scheduled, or else has been since it last changed.
-spec fn Machine.are_scheduled(self, plan: Plan, skipped: Int) -> Bool {
+// Each processor is listed to be scheduled, or else has been since it last changed.
+spec fn Machine.are_scheduled(self, plan: Plan) -> Bool { @are_scheduled_except(plan, none) }
+
+// The same, apart from any processor that has just been taken off the list to be scheduled.
+spec fn Machine.are_scheduled_except(self, plan: Plan, skipped: Int?) -> Bool {
   @fits(plan) and @are_listed_once(skipped) and every index, processor in @processors {
     kernel = processor.kernel
     wakeup = @wakeups.times()[index]
-    index == skipped
+    skipped == index
       or ((processor.next_change() != @history.state.now or wakeup == @history.state.now)
         and (processor.running is none
           or (processor.is_touched and processor.unlock_at == off)
@@ -320,7 +323,7 @@ proof fn waiting_agrees(machine: Machine, plan: Plan, until: Int) {
   }
 
   prove next.locks_agree(plan)
-  prove next.are_scheduled(plan, -1)
+  prove next.are_scheduled(plan)
 }
 
 proof fn nothing_is_left(machine: Machine, plan: Plan, index: Int) {
