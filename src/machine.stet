@@ -206,21 +206,12 @@ inline fn Machine.wake_next<E>(edit self, plan: Plan, now: Time, observe: fn(Eve
 
   index = @wakeups.next_alarm()
   @touch(index)
-  prove @counts_agree(plan)
-  prove @locks_agree(plan)
-  prove @are_scheduled(plan)
+  proof kernels_still_agree(old self, self, plan)
   if @processors[index].unlock_at == now { @unlock(plan, index, now, observe) }
   if @processors[index].finish_at != now {
     spec woken = self
     @wakeups.set(index, off)
-    prove @counts_agree(plan)
-    prove every k in 0..plan.tasks.size { @lock_agrees(plan, k) } by {
-      prove woken.lock_agrees(plan, k)
-    }
-
-    prove @locks_agree(plan)
-    prove @are_scheduled(plan)
-    prove @starts_agree(plan)
+    proof kernels_still_agree(woken, self, plan)
     return
   }
 
@@ -260,15 +251,7 @@ inline fn Machine.unlock<E>(
     emit(edit @history, Event { time: now, action: :unlock, task, round }, observe)
   }
 
-  prove @fits(plan)
-  prove @counts_agree(plan)
-  prove every k in 0..plan.tasks.size { @lock_agrees(plan, k) } by {
-    prove (old self).lock_agrees(plan, k)
-  }
-
-  prove @locks_agree(plan)
-  prove @are_scheduled(plan)
-  prove @starts_agree(plan)
+  proof kernels_still_agree(old self, self, plan)
 }
 
 // Ends this processor's running job, and returns its task.
@@ -326,15 +309,7 @@ inline fn Machine.finish<E>(
     idle_at: processor.kernel.idle_at,
   })
 
-  prove @fits(plan)
-  prove @counts_agree(plan)
-  prove every k in 0..plan.tasks.size { @lock_agrees(plan, k) } by {
-    prove (old self).lock_agrees(plan, k)
-  }
-
-  prove @locks_agree(plan)
-  prove @are_scheduled(plan)
-  prove @starts_agree(plan)
+  proof kernels_still_agree(old self, self, plan)
   prove @have_all_begun()
   if processor.kernel.running() is none {
     emit(edit @history, Event { time: now, action: :idle, task, round: job.round }, observe)
@@ -394,12 +369,7 @@ inline fn Machine.hand_off<E>(
   )
   @progress[task].arrived += 1
   @processors[index].kernel.hand_off(plan.tasks[task].priority)
-  prove @counts_agree(plan)
-  prove every k in 0..plan.tasks.size { @lock_agrees(plan, k) } by {
-    prove (old self).lock_agrees(plan, k)
-  }
-
-  prove @locks_agree(plan)
+  proof kernels_still_agree(old self, self, plan)
 }
 
 fn Machine.touch(edit self, index: Size) {
@@ -481,15 +451,7 @@ inline fn Machine.switch<E>(
 
   processor.is_touched = false
   @wakeups.set(index, min(processor.next_change(), processor.kernel.next_timer() else off))
-  prove @fits(plan)
-  prove @counts_agree(plan)
-  prove every k in 0..plan.tasks.size { @lock_agrees(plan, k) } by {
-    prove (old self).lock_agrees(plan, k)
-  }
-
-  prove @locks_agree(plan)
-  prove @are_scheduled(plan)
-  prove @starts_agree(plan)
+  proof kernels_still_agree(old self, self, plan)
   prove @has_nothing_due()
   prove @are_choices_fresh(plan)
 }

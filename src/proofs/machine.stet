@@ -107,10 +107,15 @@ spec fn Machine.lock_agrees(self, plan: Plan, index: Int) -> Bool {
 spec fn Machine.locks_agree(self, plan: Plan) -> Bool {
   @fits(plan)
     and (every index in 0..plan.tasks.size { @lock_agrees(plan, index) })
-    and every processor in @processors {
-      processor.unlock_at >= @history.state.now
-        and (processor.running is not none or processor.unlock_at == off)
-    }
+    and @are_unlocks_ahead()
+}
+
+// Only a running job has an unlock to come, and none has been missed.
+spec fn Machine.are_unlocks_ahead(self) -> Bool {
+  every processor in @processors {
+    processor.unlock_at >= @history.state.now
+      and (processor.running is not none or processor.unlock_at == off)
+  }
 }
 
 // Whatever this processor is running has had at least a tick.
@@ -218,6 +223,23 @@ spec fn Machine.has_nothing_due(self) -> Bool {
 
 spec fn Processor.has_released(self, now: Int) -> Bool {
   @kernel.is_settled() and (@kernel.next_timer() else off) > now
+}
+
+// Each step of the machine uses this once it has acted. It splits what the step has to keep true
+// into parts that are small enough to prove, and takes the locks one task at a time.
+proof fn kernels_still_agree(earlier: Machine, machine: Machine, plan: Plan) {
+  require earlier.locks_agree(plan), machine.fits(plan), machine.counts_agree(plan)
+  require machine.keeps_locks_of(earlier, plan), machine.are_unlocks_ahead()
+  require machine.are_scheduled(plan)
+  claim machine.kernels_agree(plan)
+}
+
+spec fn Machine.keeps_locks_of(self, earlier: Machine, plan: Plan) -> Bool {
+  require @fits(plan), earlier.fits(plan)
+
+  every index in 0..plan.tasks.size {
+    if earlier.lock_agrees(plan, index) { @lock_agrees(plan, index) }
+  }
 }
 
 proof fn nothing_is_due(machine: Machine, plan: Plan, until: Int) {
