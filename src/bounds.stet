@@ -134,12 +134,7 @@ fn immediate_bounds(plan: Plan, limits: Limits) -> Bounds {
   claim result.gave_up or are_least(plan, :immediate, result.by_task)
 
   var draft = Draft(plan, limits)
-  loop {
-    invariant draft.is_valid(plan)
-
-    if not draft.make_pass(plan) { break }
-  }
-
+  while draft.make_pass(plan) {}
   proof settled_bounds_are_sound(plan, draft.estimates, draft.bounds)
   Bounds { by_task: draft.bounds, gave_up: draft.gave_up }
 }

@@ -67,7 +67,7 @@ fn divide(dividend: Integer, divisor: Integer) -> big.Division {
   dividend.div_rem_floor(divisor) else panic("periods and their multiples are positive")
 }
 
-pub proof fn common_multiple(capacity: Int, period: Int, common: Int) {
+proof fn common_multiple(capacity: Int, period: Int, common: Int) {
   require capacity > 0, period > 0, common > 0
   require period % common == 0, capacity % period % common == 0
 

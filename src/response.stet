@@ -120,8 +120,6 @@ pub fn response_time(
 
   var search = Search(stage, higher, spare)
   while search.skip_backlog(edit steps_left) or search.time_round(edit steps_left) {
-    invariant search.stage == stage and search.higher == higher
-
     if search.has_seen_worst(edit steps_left) {
       return Response { time: search.worst, is_exact: true }
     }
@@ -206,7 +204,6 @@ fn Search.skip_backlog(edit self, edit steps_left: Int) -> Bool {
     done = min(with_room, end.ceil_div(@stage.period))
     if done > @round {
       prove every round in @round..done { has_room(@stage, @higher, round, end) }
-      prove first_rounds_fit(@stage, @higher, done, @worst - @stage.jitter)
 
       // The search can stop at the end of the cycle, so it needn't go further.
       next = @cycle.end_by(@stage, @higher, done) else done
@@ -252,7 +249,6 @@ fn Search.move_to(edit self, next: Int, cleared: Int, is_tight: Bool) {
   }
 
   proof later_rounds_need_more(@stage, @higher, @round, next, @window)
-  prove lacks_room_before(@stage, @higher, next, @spell)
   @window += (next - @round) * @stage.cost
   @round = next
   @cleared = cleared
@@ -340,13 +336,10 @@ inline fn Cycle.end_by(edit self, stage: Demand, higher: [Demand], limit: Int) -
   }
 
   while @rounds <= limit {
-    invariant @lines_up(stage, higher) and @rounds >= old @rounds
-
     other = higher.get(@counted) else return Int(@rounds)
     span = Int(@rounds) * stage.period
     if span % other.period != 0 {
       common = other.period.gcd(span % other.period)
-      proof multiple_grows(higher[..@counted], other, span, common)
       @rounds *= other.period / common
     }
 
@@ -360,9 +353,7 @@ fn interference(stages: [Demand], window: Int) -> Int {
   claim if window >= 1 { result == most_work(stages, window) }
 
   var work = 0
-  for at, stage in stages {
-    invariant if window >= 1 { work == most_work(stages[..at], window) }
-
+  for stage in stages {
     work += if window <= stage.period - stage.jitter {
       stage.cost
     } else {

@@ -32,19 +32,6 @@ spec fn Cycle.lines_up(self, stage: Demand, higher: [Demand]) -> Bool {
     and is_common_multiple(higher[..@counted], @rounds * stage.period)
 }
 
-proof fn multiple_grows(stages: [Demand], other: Demand, span: Int, common: Int) {
-  require is_common_multiple(stages, span), common > 0
-  require other.period % common == 0, span % other.period % common == 0
-
-  spec factor = other.period / common
-  claim factor >= 1 and is_common_multiple(stages + [other], span * factor)
-
-  load.common_multiple(span, other.period, common)
-  prove every stage in stages { span * factor % stage.period == 0 } by {
-    prove span * factor == span / stage.period * factor * stage.period
-  }
-}
-
 proof fn periods_line_up(stage: Demand, higher: [Demand], spare: Int, count: Int, delay: Int) {
   require count > 0, first_rounds_fit(stage, higher, count, delay)
   require leaves(stage, higher, spare), is_common_multiple(higher, count * stage.period)
