@@ -293,22 +293,7 @@ inline fn Machine.finish<E>(
   progress.unlocked_work = unlocked_work(plan.tasks[task], progress.work_left)
 
   emit(edit @history, Event { time: now, action: :finish, task, round: job.round }, observe)
-  prove @history.state.tasks == earlier.tasks.with_item_at(task, Tally {
-    ..earlier.tasks[task],
-    finished: job.round + 1,
-    spent: 0,
-  })
-
-  prove every priority, k in plan.ranked[index] {
-    processor.kernel.has_work(priority) == @history.state.tasks[k].has_work()
-  }
-
-  prove (processor.kernel.running() is none) == @history.state.is_idle(plan, index)
-  prove @history.state.processors == earlier.processors.with_item_at(index, Activity {
-    running: none,
-    idle_at: processor.kernel.idle_at,
-  })
-
+  proof finish_is_recorded(earlier, @history.state, plan, task, processor.kernel)
   proof kernels_still_agree(old self, self, plan)
   prove @have_all_begun()
   if processor.kernel.running() is none {

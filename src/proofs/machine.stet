@@ -242,6 +242,28 @@ spec fn Machine.keeps_locks_of(self, earlier: Machine, plan: Plan) -> Bool {
   }
 }
 
+// A finish changes one tally and one processor in the history, which is idle just if its kernel is.
+proof fn finish_is_recorded(earlier: State, state: State, plan: Plan, task: Int, kernel: Kernel) {
+  require earlier.fits(plan), 0 <= task < plan.tasks.size
+
+  spec (index, tally) = (plan.tasks[task].processor, earlier.tasks[task])
+  spec event = Event { time: earlier.now, action: :finish, task, round: tally.finished }
+
+  require state == earlier.after(plan, event), kernel.gates.size == plan.ranked[index].size
+  require every priority, k in plan.ranked[index] {
+    kernel.has_work(priority) == state.tasks[k].has_work()
+  }
+
+  require kernel.idle_at
+    == if kernel.running() is none { earlier.now } else { earlier.processors[index].idle_at }
+
+  claim state.tasks
+    == earlier.tasks.with_item_at(task, Tally { ..tally, finished: tally.finished + 1, spent: 0 })
+  claim (kernel.running() is none) == state.is_idle(plan, index)
+  claim state.processors
+    == earlier.processors.with_item_at(index, Activity { running: none, idle_at: kernel.idle_at })
+}
+
 proof fn nothing_is_due(machine: Machine, plan: Plan, until: Int) {
   require machine.agrees(plan), machine.has_handed_off(), machine.touched.size == 0
   require machine.are_choices_fresh(plan)
