@@ -20,6 +20,12 @@ pub data Invalid { line_number: Int, message: Text }
 
 data LockPlace { processor: Size, index: Size }
 
+// The words that may follow a stage's cost, before any of them is checked.
+data StageOptions {
+  lock_use: (Str, Str)? = none,  // the lock's name, and its time
+  share: Str? = none,
+}
+
 type Reader {
   workload: Workload = Workload { processors: [], chains: [] },
   line_number: Int = 0,
@@ -59,14 +65,8 @@ fn Reader.read_line(edit self, line: [u8]) {
     ["lock", name, "on", processor] => @add_lock(name, processor)
     ["lock", ..] => fail @invalid("expected: lock NAME on PROCESSOR")
     ["chain", name, ..] => @add_chain(name, words[2..])
-    ["stage", name, "on", processor, "cost", cost, ..] => @add_stage(match words[6..] {
-      [] => @stage(name, processor, cost)
-      ["uses", lock, "for", ticks] => @with_lock(@stage(name, processor, cost), lock, ticks)
-      ["share", share] => @with_share(@stage(name, processor, cost), share)
-      ["uses", lock, "for", ticks, "share", share] | ["share", share, "uses", lock, "for", ticks] =>
-        @with_share(@with_lock(@stage(name, processor, cost), lock, ticks), share)
-      else => fail @invalid("expected: {stage_form}")
-    })
+    ["stage", name, "on", processor, "cost", cost, ..] =>
+      @add_stage(name, processor, cost, words[6..])
     ["stage", ..] => fail @invalid("expected: {stage_form}")
     else => fail @invalid("expected processor, bus, lock, chain or stage, and then a name")
   }
@@ -118,34 +118,55 @@ fn Reader.add_chain(edit self, name: Str, settings: [Str]) {
   @stage_names = Set()
 }
 
-fn Reader.stage(self, name: Str, processor_name: Str, cost_range: Str) -> Stage {
+// If a line has several mistakes, the one that's reported is the first that this finds. That
+// doesn't depend on the order of its options.
+fn Reader.add_stage(edit self, name: Str, processor_name: Str, cost_range: Str, ending: [Str]) {
+  options = @stage_options(ending)
   if @workload.chains.is_empty() { fail @invalid("a stage needs a chain above it") }
   if @stage_names.has(name) { fail @invalid("this chain already has a stage named {name}") }
 
-  processor = @processor_named(processor_name)
-  (low, high) = cost_range.cut_text("..")
+  var stage = Stage { name, processor: @processor_named(processor_name), cost: @cost(cost_range) }
+  if options.lock_use is some((lock, ticks)) { stage.lock_use = @lock_use(stage, lock, ticks) }
+  if options.share is some(ticks) { stage.share = @span("a share", ticks) }
+
+  @stage_names.add(name)
+  @workload.chains[@workload.chains.size - 1].stages.push(stage)
+}
+
+// Each option may be given once, and they may come in any order.
+fn Reader.stage_options(self, words: [Str]) -> StageOptions {
+  var options = StageOptions {}, at = 0
+  while at < words.size {
+    match words[at..] {
+      ["uses", lock, "for", ticks, ..] if options.lock_use is none => {
+        options.lock_use = (lock, ticks)
+        at += 4
+      }
+      ["share", ticks, ..] if options.share is none => {
+        options.share = ticks
+        at += 2
+      }
+      else => fail @invalid("expected: {stage_form}")
+    }
+  }
+
+  options
+}
+
+fn Reader.cost(self, range: Str) -> Cost {
+  (low, high) = range.cut_text("..")
   best = @span("a cost", low)
   worst = @span("a cost", high else low)
   if best > worst { fail @invalid("a cost range goes from low to high") }
-
-  Stage { name, processor, cost: Cost { best, worst } }
+  Cost { best, worst }
 }
 
-fn Reader.with_lock(self, stage: Stage, name: Str, length: Str) -> Stage {
+fn Reader.lock_use(self, stage: Stage, name: Str, length: Str) -> LockUse {
   place = @lock_places.get(name) else fail @invalid("no lock named {name} is declared above")
   if place.processor != stage.processor { fail @invalid("lock {name} is on another processor") }
 
   ticks = @number("a lock's time", length, least: 1, most: stage.cost.worst)
-  Stage { ..stage, lock_use: LockUse { lock: place.index, ticks } }
-}
-
-fn Reader.with_share(self, stage: Stage, word: Str) -> Stage {
-  Stage { ..stage, share: @span("a share", word) }
-}
-
-fn Reader.add_stage(edit self, take stage: Stage) {
-  @stage_names.add(stage.name)
-  @workload.chains[@workload.chains.size - 1].stages.push(stage)
+  LockUse { lock: place.index, ticks }
 }
 
 // A misspelled name mustn't become a spare processor, which would make the bounds too good.

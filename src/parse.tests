@@ -104,6 +104,22 @@ test "a stage has one share, after its cost" {
   expect after_locks("stage s on p {ending}").starts_with("7: expected: stage NAME")
 }
 
+// Each case mends the mistake that the one before it was refused for.
+test "a stage with several mistakes is refused for the same one, whichever option comes first" {
+  (start, lock, share, message) = each(
+    ("s on r cost 0", "uses log for 5", "share", "expected: stage NAME"),
+    ("s on r cost 0", "uses log for 5", "share 0", "this chain already has a stage named s"),
+    ("t on r cost 0", "uses log for 5", "share 0", "no processor named r"),
+    ("t on p cost 0", "uses log for 5", "share 0", "a cost is"),
+    ("t on p cost 4", "uses log for 5", "share 0", "no lock named log"),
+    ("t on p cost 4", "uses file for 5", "share 0", "lock file is on another processor"),
+    ("t on p cost 4", "uses map for 5", "share 0", "a lock's time is"),
+    ("t on p cost 4", "uses map for 4", "share 0", "a share is"),
+  )
+  ending = each("{lock} {share}", "{share} {lock}")
+  expect after_locks("stage s on p cost 1\nstage {start} {ending}").starts_with("8: {message}")
+}
+
 // A chain with a stage for each share, where 0 stands for none. Another chain may follow it.
 fn with_shares(deadline: Int, shares: [Int]) -> Text {
   var text = "processor p\nchain c period 5 deadline {deadline}\n"
