@@ -48,15 +48,9 @@ fn print_report(workload: Workload, plan: Plan, duration: Time, options: Options
     outcome.measure(workload, plan, Run { policy, duration, seed: options.seed })
   })
 
-  var heading = "Rounds start for {duration} ticks, with seed {options.seed}.\n"
-  if options.duration is none and run_length.is_cut_short(plan, duration) {
-    heading.add(
-      "The default run was cut short, and may miss late rounds. Set its length with --for.\n"
-    )
-  }
-
-  tables = report.report(workload, plan, guarded: findings[0], immediate: findings[1])
-  io.with_stdout(add => add("{heading}\n{tables}"))
+  setup = report.Setup { duration, is_default: options.duration is none, seed: options.seed }
+  text = report.report(workload, plan, setup, guarded: findings[0], immediate: findings[1])
+  io.with_stdout(add => add(text))
 }
 
 fn refuse(message: Str) -> u8 { io.report(2, "guarded: {system.unquoted_line(message)}") }

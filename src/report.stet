@@ -1,16 +1,32 @@
 // Lays out the guarded and the immediate outcomes side by side, or one run's events.
 import unicode { Align }
 import ./blocking { blocking_times }
+import ./gate { Time }
 import ./load { Load }
 import ./machine { Event }
 import ./outcome { Findings, Outcome }
 import ./plan { Plan }
+import ./run_length { is_cut_short }
 import ./workload { Workload }
 
 type Row = List<Text>
 
-pub fn report(workload: Workload, plan: Plan, guarded: Findings, immediate: Findings) -> Text {
+// What a report's two runs have in common.
+pub data Setup {
+  duration: Time,
+  is_default: Bool,  // the user didn't give the duration
+  seed: Int,
+}
+
+pub fn report(
+  workload: Workload,
+  plan: Plan,
+  setup: Setup,
+  guarded: Findings,
+  immediate: Findings,
+) -> Text {
   var sections: List<Text> = [
+    opening_line(setup) + cut_short_line(plan, setup),
     processor_table(workload, plan),
     stage_table(workload, plan, guarded.outcomes, immediate.outcomes),
     chain_table(workload, plan, guarded.outcomes, immediate.outcomes),
@@ -30,6 +46,10 @@ pub fn trace_line(workload: Workload, plan: Plan, event: Event) -> Text {
   chain = workload.chains[task.chain]
   stage = chain.stages[task.position]
   "{event.time} {processor} {event.action.name} {chain.name} {stage.name} {event.round + 1}\n"
+}
+
+fn opening_line(setup: Setup) -> Text {
+  "Rounds start for {setup.duration} ticks, with seed {setup.seed}.\n"
 }
 
 fn processor_table(workload: Workload, plan: Plan) -> Text {
@@ -94,6 +114,11 @@ fn chain_table(workload: Workload, plan: Plan, guarded: [Outcome], immediate: [O
   }
 
   format(rows, name_columns: 1)
+}
+
+fn cut_short_line(plan: Plan, setup: Setup) -> Text {
+  if not (setup.is_default and is_cut_short(plan, setup.duration)) { return "" }
+  "The default run was cut short, and may miss late rounds. Set its length with --for.\n"
 }
 
 fn doubt_line(policy: Str, findings: Findings) -> Text {
