@@ -1,6 +1,7 @@
 // These tests run the real main on a simulated machine.
 import random
 import server/scenarios { CommandResult, run_command }
+import ./printed { chain_rows, stage_rows }
 import ./samples { any_workload, bunching, text_of }
 import ./textbook { plain_bounds }
 import ./workload { max_ticks }
@@ -135,9 +136,9 @@ test "a trace is the run that's reported, for the same seed and length" with sce
 
     expect delays.size == 6000
     tenths = (delays.sum() + 300) / 600
-    report = run_command(options, input: input).stdout
-    row = report.lines().last()?.words().list() else panic("the report has lines")
-    expect row[3] == "6000" and row[7] == "{tenths / 10}.{tenths % 10}"
+    rows = chain_rows(run_command(options, input: input).stdout)
+    expect rows[0].number("rounds") == 6000
+    expect rows[0].text("guarded mean") == "{tenths / 10}.{tenths % 10}"
   })
 }
 
@@ -598,16 +599,13 @@ test "a share that can't be used is refused, by its line" with scenarios {
 
 const by_hand: Str = embed "../examples/by_hand.chains"
 
-// Each chain's `safe` cell, with guards and then without.
-fn safe_cells(input: Str) -> List<Text> {
-  output = run_command("", input: input).stdout
-  output.words().filter(word => word == "yes" or word == "no").map(word => "{word}")
-}
-
 test "the README's share turns a chain that isn't safe into one that is" with scenarios {
+  safe = "{each(Policy.all).name} safe"
   with_tool(() => {
-    expect safe_cells(by_hand.replace(" share 35", "")) == ["yes", "yes", "no", "no"]
-    expect safe_cells(by_hand) == ["yes", "yes", "yes", "yes"]
+    before = chain_rows(run_command("", input: by_hand.replace(" share 35", "")).stdout)
+    expect before.map(row => row.text(safe)) == ["yes", "no"]
+    after = chain_rows(run_command("", input: by_hand).stdout)
+    expect after.map(row => row.text(safe)) == ["yes", "yes"]
   })
 }
 
@@ -731,14 +729,6 @@ test "a default run that's cut short says so on its second line" with scenarios 
   })
 }
 
-// The `rounds` column of a report.
-fn printed_rounds(report: Str) -> List<Int> {
-  report.lines().filter_map(line => {
-    [_, _, _, rounds, "|", ..] = line.words().list() else return none
-    rounds.to_int()
-  })
-}
-
 // The costs are huge, so that it's the clock that cuts these runs short, and they're quick.
 test "a default report warns just when it gives some chain fewer than 1,000 rounds" (seed: Int)
     with scenarios {
@@ -753,7 +743,7 @@ test "a default report warns just when it gives some chain fewer than 1,000 roun
 
   with_tool(() => {
     report = run_command("", input: input).stdout
-    rounds = printed_rounds(report)
+    rounds = chain_rows(report).map(row => row.number("rounds"))
     expect rounds.size == chain_count
     expect report.lines()[1] == if rounds.any(count => count < 1000) { cut_short } else { "" }
   })
@@ -896,12 +886,8 @@ test "bounds from the looser formula are said to be given up, and are still safe
   expect_output("--for 1", input, stdout)
 }
 
-// One of the stage table's two `bound` columns.
 fn printed_bounds(report: Str, policy: Policy) -> List<Int?> {
-  stage_table = report.split_text("\n\n").get(2) else panic("the report has three tables")
-  stage_table.lines()[2..].map(line => {
-    line.split('|').get(1 + Int(policy))?.words().first()?.to_int()
-  })
+  stage_rows(report).map(row => row.optional_number("{policy.name} bound"))
 }
 
 test "the bounds are those of a search with no limit, unless the report says otherwise" (seed: Int)

@@ -1,9 +1,16 @@
 import ./gate { Policy }
 import ./machine { Run }
 import ./outcome { measure }
+import ./parse { parse }
+import ./printed { chain_rows, stage_rows }
 import ./samples
 
-fn safe_cell(bound: i128?, deadline: Int) -> Text { chain_cells(Outcome { bound }, deadline)[5] }
+fn safe_cell(bound: i128?, deadline: Int) -> Text {
+  workload = parse("processor p\nchain c period 20 deadline {deadline}\nstage s on p cost 1")
+  outcomes = [Outcome { bound }]
+  rows = chain_rows(chain_table(workload, Plan(workload), outcomes, outcomes))
+  rows[0].text("{each(Policy.all).name} safe")
+}
 
 test safe_cell {
   9, 10    => "yes"
@@ -18,20 +25,21 @@ test "a chain is called safe only by its own bound, and is then never late" (see
   plan = Plan(workload)
   outcomes =
     Policy.all.map(policy => measure(workload, plan, Run { policy, duration: 200, seed }).outcomes)
-  lines = chain_table(workload, plan, outcomes[0], outcomes[1])
-  rows = lines.lines()[2..].map(line => headings(line))
+  rows = chain_rows(chain_table(workload, plan, outcomes[0], outcomes[1]))
   expect rows.size == workload.chains.size
 
   var last = -1
   for index, chain in workload.chains {
     last += chain.stages.size
     row = rows[index]
-    expect row[..3] == [chain.name, "{chain.period}", "{chain.deadline}"]
-    for side, column in [5, 11] {
-      (bound, late, safe) = (row[column].to_int(), row[column + 3], row[column + 4])
+    expect row.text("chain") == chain.name
+    expect row.number("period") == chain.period and row.number("deadline") == chain.deadline
+    for side, policy in Policy.all {
+      bound = row.optional_number("{policy.name} bound")
+      safe = row.text("{policy.name} safe")
       expect bound.map(ticks => i128(ticks)) == outcomes[side][last].bound
       expect safe == if bound is some(ticks) and ticks <= chain.deadline { "yes" } else { "no" }
-      expect safe == "no" or late == "0"
+      expect safe == "no" or row.number("{policy.name} late") == 0
     }
   }
 }
@@ -40,17 +48,15 @@ test "the table shows each given share, and ranks a smaller share higher" (seed:
   workload = samples.any_workload(seed)
   plan = Plan(workload)
   outcomes = List.filled(plan.tasks.size, Outcome { bound: none })
-  lines = stage_table(workload, plan, outcomes, outcomes)
-  rows = lines.lines()[2..].map(line => headings(line))
-  (processor, share, priority) = (2, 4, 5)
+  rows = stage_rows(stage_table(workload, plan, outcomes, outcomes))
 
   var at = 0
   for chain in workload.chains {
     var total = 0
     for stage in chain.stages {
-      expect rows[at][..2] == [chain.name, stage.name]
-      if stage.share is some(given) { expect rows[at][share] == "{given}" }
-      total += number(rows[at][share])
+      expect rows[at].text("chain") == chain.name and rows[at].text("stage") == stage.name
+      if stage.share is some(given) { expect rows[at].text("share") == "{given}" }
+      total += rows[at].number("share")
       at += 1
     }
 
@@ -59,11 +65,9 @@ test "the table shows each given share, and ranks a smaller share higher" (seed:
 
   for i, a in rows {
     for j, b in rows {
-      if a[processor] != b[processor] { continue }
-      expect (number(a[priority]) < number(b[priority]))
-        == ((number(a[share]), i) < (number(b[share]), j))
+      if a.text("processor") != b.text("processor") { continue }
+      expect (a.number("priority") < b.number("priority"))
+        == ((a.number("share"), i) < (b.number("share"), j))
     }
   }
 }
-
-fn number(cell: Str) -> Int { cell.to_int() else panic("the cell is a number") }
