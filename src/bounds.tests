@@ -52,24 +52,18 @@ test "guards keep an overload from spreading to another chain" {
 }
 
 // Each chain's second stage preempts the other's first, so each one's jitter adds to the other's.
-fn crossed(second_cost: Int) -> Text {
-  """
+fn crossed_bounds(second_cost: Int, policy: Policy) -> Text {
+  text = """
     processor a
     processor b
     chain east period 100
-      stage first on a cost 30
-      stage second on b cost {second_cost}
+      stage first on a cost 30 share 60
+      stage second on b cost {second_cost} share 40
     chain west period 100
-      stage first on b cost 30
-      stage second on a cost {second_cost}
+      stage first on b cost 30 share 60
+      stage second on a cost {second_cost} share 40
     """
-}
-
-fn crossed_bounds(second_cost: Int, policy: Policy) -> Text {
-  // Shares would put the cheaper stages first, so this sets them by hand.
-  var tasks = Plan(parse(crossed(second_cost))).tasks
-  for index, share in [2, 1, 2, 1] { tasks[index].share = share }
-  plan = Plan.by_shares(tasks, processor_count: 2)
+  plan = Plan(parse(text))
   expect plan.ranked == [[3, 0], [1, 2]]
   shown(finish_bounds(plan, policy))
 }

@@ -135,7 +135,7 @@ pub fn Plan.new(workload: Workload) -> Plan {
 }
 
 // Sets these tasks' priorities from their shares, and their ceilings from those.
-pub fn Plan.by_shares(take unranked: List<Task>, processor_count: Size) -> Plan {
+fn Plan.by_shares(take unranked: List<Task>, processor_count: Size) -> Plan {
   proved require are_chains(unranked)
   claim result.tasks.size == unranked.size
   claim every index, task in result.tasks {
