@@ -46,7 +46,7 @@ test "$(generate 4 1000 0.98 | "$PROGRAM" | within_bounds)" = 1000
 
 # Makes every odd processor a bus, and has the other stages hold one of their processor's seven
 # locks for their best cost.
-share() {
+add_buses_and_locks() {
   awk '$1 == "processor" && $2 ~ /[13579]$/ { print "bus", $2; next }
     $1 == "processor" { print; for (n = 0; n < 7; n++) print "lock", $2 "_" n, "on", $2; next }
     $1 == "stage" && $4 ~ /[02468]$/ { print $0, "uses", $4 "_" NR % 7, "for", int($6); next }
@@ -54,7 +54,7 @@ share() {
 }
 
 # 5,000 messages on one bus, and 5,000 stages with locks on one processor.
-test "$(generate 2 2500 0.8 | share | "$PROGRAM" | within_bounds)" = 2500
+test "$(generate 2 2500 0.8 | add_buses_and_locks | "$PROGRAM" | within_bounds)" = 2500
 
 # A chain of 10,000 stages with the longest deadline. Every other stage is given a share, and the
 # rest divide what's left.
