@@ -133,23 +133,6 @@ test "the bound is the worst case, and is no less if the search is cut short" (s
   }
 }
 
-test "up to 95% load, the bound is exact however far apart the periods are" (seed: Int) {
-  var rng = random.new(seed), stages = List<Demand>(), free = 95
-  for _ in 0..rng.between(2, 5) {
-    period = rng.between(10, 100) * Int(10).pow(rng.below(5))
-    percent = rng.between(0, free)
-    cost = period * percent / 100
-    if cost == 0 { continue }
-    free -= percent
-    stages.push(Demand(period, cost, jitter: rng.below(2) * rng.below(3 * period)))
-  }
-
-  stage = stages.pop() else return
-  for kind in kinds_of(stage, blocking: rng.between(1, 100) * Int(10).pow(rng.below(4))) {
-    expect bound(kind, stages) == plain_response(kind, stages)
-  }
-}
-
 // Draws stages that need up to 95% of a processor, with periods of up to this many digits. The last
 // is the least urgent.
 fn far_apart_stages(digits: Int, edit rng: random.Rng) -> List<Demand> {
@@ -164,6 +147,11 @@ fn far_apart_stages(digits: Int, edit rng: random.Rng) -> List<Demand> {
   }
 
   stages
+}
+
+// Gives about half of the stages a jitter of up to three periods.
+fn with_any_jitter(stages: [Demand], edit rng: random.Rng) -> List<Demand> {
+  stages.map(stage => stage.with_jitter(rng.below(2) * rng.below(3 * stage.period)))
 }
 
 // Gives some of `higher` the jitter that brings their next release soon after the stage's first
@@ -185,6 +173,15 @@ fn with_near_misses(stage: Demand, higher: [Demand], edit rng: random.Rng) -> Li
   moved
 }
 
+test "up to 95% load, the bound is the textbook's, with periods of up to seven digits" (seed: Int) {
+  var rng = random.new(seed)
+  var stages = with_any_jitter(far_apart_stages(digits: 7, edit rng), edit rng)
+  stage = stages.pop() else return
+  for kind in kinds_of(stage, blocking: rng.between(1, 100) * Int(10).pow(rng.below(4))) {
+    expect bound(kind, stages) == plain_response(kind, stages)
+  }
+}
+
 test "the bound is exact when a backlog is preempted just as it starts to drain" (seed: Int) {
   var rng = random.new(seed)
   var stages = far_apart_stages(digits: 6, edit rng)
@@ -204,9 +201,10 @@ test "up to 95% load, a longer search finds no better bound, with periods of any
     var stages = far_apart_stages(digits: 15, edit rng)
     stage = stages.pop() else continue
     for kind in kinds_of(stage, blocking: rng.between(1, 100) * Int(10).pow(rng.below(14))) {
-      higher = with_near_misses(kind, stages, edit rng)
-      longer = bound(kind, higher, steps: 10 * max_steps)
-      expect search(kind, higher) == Response { time: longer, is_exact: true }
+      for higher in [with_near_misses(kind, stages, edit rng), with_any_jitter(stages, edit rng)] {
+        longer = bound(kind, higher, steps: 10 * max_steps)
+        expect search(kind, higher) == Response { time: longer, is_exact: true }
+      }
     }
   }
 }
