@@ -1,6 +1,38 @@
 # guarded
 
-Runs periodic task chains across several simulated processors. Each processor has its own kernel, whose *release guards* hold back early handoffs, so that bursts from one stage can't overload the next. It prints calculated bounds and observed delays beside those from releasing every stage immediately.
+`guarded` tells you whether periodic work that passes through several processors will meet its deadlines. It simulates the processors, calculates a limit on each delay, and prints that beside the delays that it saw.
+
+You describe the work as *chains*. A chain is a job that repeats, such as damping the swing of a crane's load. It's made of *stages*, such as sensing, planning and driving, which run one after another, each on a processor that you name. One pass through a chain's stages is a *round*, and a new round starts once every *period*. When a stage finishes a round, it passes that round to the next stage, which is a *handoff*. The next stage may run it once it's *released*.
+
+Stages take uneven times, so handoffs can arrive in bunches, and crowd out other work on the next processor. A *release guard* prevents that. It holds back an early handoff until a period after the stage's last release, or until the processor has nothing else to do. The command runs your chains both with guards and with every handoff released immediately, so that you can see what the guards gain.
+
+## Run it
+This is examples/crane.chains. Times are in *ticks*, and a stage's *cost* is the processor time that one round of it needs.
+
+```text
+# A port crane. One tick is a millisecond.
+processor sensors
+processor planner
+processor drives
+
+# Stops the hoist if something is in the way. Its scan takes an uneven time.
+chain collision period 100 deadline 60
+  stage scan  on sensors cost 4..30
+  stage judge on planner cost 6..10
+  stage brake on drives  cost 4
+
+# Damps the load's swing. The scan holds up some of its rounds, and the next one follows closely.
+chain sway period 40 deadline 120
+  stage sense on sensors cost 8..16
+  stage plan  on planner cost 8
+  stage drive on drives  cost 12..14
+
+# Holds the trolley's speed, on the processor that sway's bursts reach.
+chain trolley period 60 deadline 50 offset 7
+  stage servo on drives cost 18..22
+```
+
+Build the command, and give it that file:
 
     stet build -o guarded
     ./guarded examples/crane.chains
@@ -30,10 +62,15 @@ sway           40       120    2500  |       82     67  37.7     0   yes  |     
 trolley        60        50    1667  |       40     40  30.2     0   yes  |         68     54  32.0    28    no
 ```
 
-Without guards, bunched rounds of `sway` make `trolley` late 28 times. With them it's never late, and `sway` takes a little longer on average.
+Start with the last table. A chain's `bound` is the calculated limit on how long a round takes, `worst` is the longest that one took in this run, and `safe` says whether the bound is within the deadline. Without guards, bunched rounds of `sway` make `trolley` late 28 times. With them it's never late, and `sway` takes a little longer on average.
+
+## What you can rely on
+It's proved that no stage starts a round before its predecessor has finished it, that guards keep a stage's releases a period apart unless its processor went idle, and that no round takes longer than a finite bound that was calculated for it. So a chain that's safe is never late, as long as the costs are as you declared them. A bound can be too large, though, so a chain that isn't safe may never be late either.
+
+The proofs are about the simulated processors. Reading your input, measuring the run and printing the report are only tested. [The last section](#whats-proved-and-whats-only-tested) has the details.
 
 ## Input
-It reads the named file, or standard input. All times are whole ticks of one clock, in any unit you like, up to 10^15.
+The command reads the named file, or standard input. All times are whole ticks of one clock, in any unit you like, up to 10^15.
 
 ```text
 processor sensors
@@ -44,13 +81,15 @@ chain sway period 40 deadline 70 offset 5  # a comment
   stage drive on drives cost 12
 ```
 
-A chain starts a round at `offset`, and once every `period` after that. The deadline is one period and the offset is 0, unless they're given. Each round of a stage takes a cost drawn evenly from its range. Declare a processor before you use it.
+A chain starts a round at `offset`, and once every `period` after that. The deadline is one period and the offset is 0, unless they're given. Each round of a stage takes a cost drawn evenly from its range. Declare a processor before you use it. A `#` begins a comment.
 
 | Option | Meaning |
 |-|-|
 | `--for TICKS` | Start rounds for this long, and then let them all finish. The default gives every chain at least 1,000 rounds. If stages would then run over ten million times, or the clock could overflow, it's the longest run that avoids that, and a chain with a far offset may get no rounds |
-| `--seed N` | Draw other costs. The same seed and input always give the same output. A stage's costs depend on its place in the input, so declaring another chain above it redraws them, even if the two share no processor |
+| `--seed N` | Draw other costs. The same seed and input always give the same output |
 | `--trace guarded`, `--trace immediate` | In place of the report, list that run's events as `TIME PROCESSOR ACTION CHAIN STAGE ROUND`. The actions are `arrive`, `release`, `bunch`, `run`, `lock`, `unlock` and `finish`, and a line can also be `TIME PROCESSOR idle` |
+
+For example, this lists the events of the rounds that start in the first 200 ticks, with guards:
 
     ./guarded examples/crane.chains --for 200 --trace guarded
 
@@ -149,10 +188,12 @@ trolley      50        31    1000  |       20     20  20.0     0   yes  |       
 - A share isn't a deadline for its stage. It may be less than the stage's cost, and `late` and `safe` go by the chain's deadline alone.
 
 ## Output
+A report has a table of processors, one of stages and one of chains.
+
 | Column | Meaning |
 |-|-|
 | share | The stage's part of its chain's deadline. It's the one that was given, or else a part of what's left, in proportion to its worst cost |
-| priority | 1 is the most urgent on its processor, and goes to the smallest share |
+| priority | 1 is the most urgent on its processor, and goes to the smallest share. Of two equal shares, the one that was declared first wins |
 | blocking | The longest that one less urgent stage can keep this one waiting. It's a tick less than that stage's worst cost on a bus, or than its time with a lock whose ceiling is this priority or more urgent. It's shown only if a bus or a lock is declared |
 | bound | The calculated limit on the time from the start of a round until the stage or chain finishes it. It's `none` if no finite one was found, as on an overloaded processor |
 | worst, mean | That same time, as observed |
@@ -161,7 +202,9 @@ trolley      50        31    1000  |       20     20  20.0     0   yes  |       
 | late | Rounds that missed the deadline |
 | safe | Whether the bound is within the deadline |
 
-It exits with 0 once it has run, even if a chain is late, with 2 if it can't use the input or the options or can't write its output, and with 141 if a pipe is closed early.
+A stage is *overloaded* if it and the more urgent stages need more than all of their processor, at their periods and worst costs. Its bound is then `none`, and so are those of the rest of its chain.
+
+The command exits with 0 once it has run, even if a chain is late, with 2 if it can't use the input or the options or can't write its output, and with 141 if a pipe is closed early.
 
 ### When a figure is in doubt
 If there's no `--for`, and any chain gets fewer than 1,000 rounds, the report's second line is:
@@ -178,26 +221,44 @@ If a limit on the search left a bound unsettled, the report ends with a blank li
 | Limit | What happens past it |
 |-|-|
 | 10,000 steps in one search for a stage's worst case, which matters on a processor or a bus that's nearly full | A looser formula gives the bound |
-| A busy spell of 2^61 ticks | The same |
+| A busy spell of 2^61 ticks, in which the stage or a more urgent one always has work | The same |
 | Without guards, 500 million visits to more urgent stages in all, by searches for a bound that was already found once. It matters among thousands of stages | The same, for all such searches that are left |
 | Without guards, 300 raises of one bound, as bounds push each other up | The bound is `none` |
 | Without guards, a spread of 2^61 ticks in a stage's finishing time | The next stage's bound is `none` |
 
-Without guards, a `none` spreads to the rest of its chain, and to every stage below one of those. A `none` that's due to an overload isn't giving up.
+Without guards, a `none` spreads to the rest of its chain, to every stage below one of those, to the rest of their chains, and so on. A `none` that's due to an overload isn't giving up.
 
 A finite bound holds either way, and none of these lines changes `safe` or the exit code, or is in a trace. A settled bound can still be above any real delay, since it supposes that every stage meets its worst case in the same round.
 
+## Other limits
+- A bound can be many times too large, and without guards it can be `none` with no overload. For example, a lone chain with stages costing 30, 25 and 20 on one processor, and a period of 100, always takes 75 ticks. Its bound is 140 with guards and 810 without.
+- A stage's drawn costs depend on its place in the input. Declaring another chain above it redraws them under the same seed, even if the two share no processor. With one more stage above the crane's, `trolley` is late 27 times in place of 28.
+- The command usually simulates about ten million runs of a stage each second, in memory that doesn't grow with the run or with a backlog. A very wide workload is far slower. The default run of 400,000 stages on 100,000 processors takes 15 to 25 seconds.
+- The analysis is quadratic in the stages on one processor, and usually takes under ten seconds for 10,000. It has no overall limit, and can take minutes if thousands of stages find their processor very nearly full. For example, 2,000 stages below one that needs 99.99% of it take half a minute.
+
 ## How it works
-A stage's guard is one timestamp, set a period ahead at each release. The next round waits until then, or until its processor goes idle. The bounds come from busy-window analysis, after Sun and Liu, "Synchronization Protocols in Distributed Real-Time Systems" (1996). Locks follow the immediate priority ceiling protocol, and messages are analyzed after Davis and others, "Controller Area Network (CAN) Schedulability Analysis" (2007).
+A stage's guard is one timestamp, set a period ahead at each release. The bounds come from busy-window analysis, after Sun and Liu, "Synchronization Protocols in Distributed Real-Time Systems" (1996). Locks follow the immediate priority ceiling protocol, and messages are analyzed after Davis and others, "Controller Area Network (CAN) Schedulability Analysis" (2007).
 
-In src/, `plan` sets the priorities and ceilings, `gate` is a guard, `kernel` schedules one processor, `machine` is the simulated hardware, `run_length` chooses and judges a run's length, and `blocking`, `bounds` and `response` do the analysis. `rules`, `justification`, `timing` and proofs/ hold only proofs, and add nothing to the program.
+| In src/ | Job |
+|-|-|
+| `parse`, `workload` | Read the input |
+| `plan` | Sets the shares, priorities and ceilings |
+| `gate`, `kernel` | Guard one stage, and schedule one processor |
+| `machine` | Simulates the hardware |
+| `run_length` | Chooses and judges the length of a run |
+| `load`, `blocking`, `response`, `bounds` | Calculate the bounds |
+| `outcome`, `report` | Measure a run, and lay out the results |
+| `rules`, `justification` | Say what a run may do, and what makes a bound sound |
+| `timing`, proofs/ | Prove that the machine follows those rules, and that any run which does keeps within the bounds and the blocking |
 
-It simulates about ten million runs of a stage each second, in memory that doesn't grow with the run or with a backlog. A very wide workload is far slower: the default run of 400,000 stages on 100,000 processors takes 15 to 25 seconds. The analysis as a whole has no limit. It's quadratic in the stages on one processor, and usually takes under ten seconds for 10,000. It's far slower if most of them find the processor very nearly full: 2,000 stages below one that needs 99.99% of it take half a minute.
+The last two rows add nothing to the built program. Each module's tests are beside it, and those of the whole command are in src/main.tests and src/command/. To check a change, run `stet prove --thorough` and `stet test --thorough --scripts`.
 
-## What's proved, checked and tested
-All of this is about the simulated processors, where no cost leaves its declared range, and where switching, locking and handoffs take no time.
+## What's proved and what's only tested
+The proofs cover how a run is scheduled and how its figures are calculated, and tests cover what goes in and what comes out. All of it is about the simulated processors, where no cost leaves its declared range, and where switching, locking and handoffs take no time.
 
-**Proved** of every run, with guards and without:
+### Proved
+These hold of every workload and every run, with guards and without unless they say otherwise.
+
 - No stage starts a round before its predecessor has finished that round, or before the round is released.
 - With guards, a stage's releases are at least a period apart, unless its processor ran out of released work between them, even for an instant.
 - No stage finishes a round later than a finite bound that was calculated for it.
@@ -205,11 +266,7 @@ All of this is about the simulated processors, where no cost leaves its declared
 - A processor always runs its most urgent released stage, unless a message has begun, or a round holds a lock and that stage isn't above the ceiling. It gives each round a cost within its range.
 - No two rounds hold one lock at once, and a message that has begun is never interrupted. A round has its lock from when it first runs, until it has run for the declared time or finishes.
 - From a round's release to its finish, less urgent stages run on its processor for no longer than the blocking that was calculated for it.
-
-src/rules.stet says what a run may do, in terms of its events. The machine and its kernels are proved to follow those rules, and src/timing.stet proves that any run which follows them keeps within the bounds and the blocking.
-
-**Proved** of the calculated figures:
-- With guards, a stage gets a finite bound unless it or an earlier stage of its chain is overloaded. A stage is overloaded if it and the more urgent stages need more than all of their processor, at their periods and worst costs.
+- With guards, a stage gets a finite bound unless it or an earlier stage of its chain is overloaded.
 - Unless their search is marked as having given up, the finite bounds are the least that this analysis can justify, so a search with no limit would find none smaller.
 - A stage that was given a share has exactly that share.
 - A chain's shares add up to its deadline, and each that wasn't given is less than a tick from its exact proportion of what's left.
@@ -217,20 +274,16 @@ src/rules.stet says what a run may do, in terms of its events. The machine and i
 - A lock's ceiling is the priority of its most urgent user. A stage's blocking is a tick less than the longest less urgent message or lock time that can be in its way, or 0 if there's none.
 - `safe` is `yes` exactly when the bound beside it is within the deadline.
 
-**Where the proofs stop**
+The proofs don't rule out a panic, a refusal or a run that never ends. The command checks as it runs that no measured delay is over its bound, and that no arithmetic overflows. If either check failed, it would stop with a panic in place of a report.
+
+### Only tested
 - Reading the input and printing the results are only tested. That includes putting each share, priority, blocking and bound in the right row, judging `safe` by the right chain's bound and deadline, and printing the right line for a search that gave up.
-- They don't rule out a panic, a refusal or a run that never ends.
-- A bound is never too small, but it can be many times too large, and without guards it can be `none` with no overload. So `safe no` doesn't show that a chain can be late. For example, a lone chain with stages costing 30, 25 and 20 on one processor, and a period of 100, always takes 75 ticks. Its bound is 140 with guards and 810 without.
-
-**Checked as it runs:** no measured delay is over its bound, and no arithmetic overflows. If either happened, the program would stop with a panic in place of a report.
-
-**Only tested**
-- How close the bounds are to the true worst cases. They're compared with examples from the literature, and with a search that plays every choice of costs for a few small workloads. That search shows that the crane's `trolley` can really take 68 ticks without guards.
+- So are choosing the default length of a run, and measuring its delays and counts. On generated workloads, the events and the counts are compared with a plain model that goes tick by tick.
+- To see how close the bounds are to the true worst cases, they're compared with examples from the literature, and with a search that plays every choice of costs for a few small workloads. That search shows that the crane's `trolley` can really take 68 ticks without guards.
 - A single stage's search doesn't give up on drawn processors and buses of up to eight stages, with blocking and without, at loads up to 95% and with periods from 10 to 10^15.
 - Unless the report says that their search gave up, a `none` without guards is due to an overload. On drawn workloads, the printed bounds are compared with a textbook search that has no limit, and the report doesn't say that it gave up where a short one is enough.
-- In a trace, `lock` directly follows its `run`, and `unlock` comes before its processor's releases at that time.
+- In a trace, `lock` directly follows its round's first `run`, and `unlock` comes before its processor's releases at that time.
 - The shares that weren't given are rounded as if their stages alone were the chain, and a chain is refused for its shares just when they can't add up to its deadline.
 - Each round costs the same with guards as without.
 - Runs end, even with a backlog of millions of rounds, and a run that could overflow the clock is refused, with advice to shorten it only if that can work.
 - A default report says that it was cut short just when it gives some chain fewer than 1,000 rounds.
-- Choosing the default length of a run, and measuring its delays and counts. On generated workloads, the events and the counts are compared with a plain model that goes tick by tick.
