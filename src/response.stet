@@ -357,7 +357,7 @@ fn interference(stages: [Demand], window: Int) -> Int {
     work += if window <= stage.period - stage.jitter {
       stage.cost
     } else {
-      (window + stage.jitter).ceil_div(stage.period) * stage.cost
+      ((window + stage.jitter - 1) / stage.period + 1) * stage.cost
     }
   }
 
